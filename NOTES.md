@@ -1,0 +1,25 @@
+# Notes
+
+## Open questions
+- **Is a combination ambiguous even if it shows no phantom key?** Taken as yes, where another
+  combination reads the same. The four corners of a rectangle add no phantom, but can't be told from
+  any three of them.
+- **May a key move to an empty crossing?** Taken as no: a swap exchanges two keys. So swaps decide
+  which combinations are ambiguous, and never how many.
+- **What if an essential shortcut is troubled from the start?** Fixing it comes before any weight,
+  even if heavier combinations suffer. Until it's fixed, a swap may change which phantoms it shows.
+- **Does each swap have to be safe by itself?** Taken as no: the swaps are a sequence, which is safe
+  to stop anywhere, but not to reorder or pick from.
+
+## Rules that must always hold
+1. A crossing with no key on it is never reported as a phantom key.
+2. Clean and ambiguous combinations add up to all combinations of that size.
+3. A suggested swap never breaks a shortcut marked essential.
+4. A suggested swap never moves a pinned key.
+5. A combination that's called clean can't be mistaken for any other.
+6. Every path that's shown can be traced on my grid, through keys that I'm holding.
+7. Every suggested swap is an improvement, and none loses a key or puts two on one crossing.
+
+## Other rules
+- The same keys may be listed as a combination more than once, and each listing counts.
+- Of equally good swaps, the one whose keys come first in the given grid is suggested.
