@@ -47,3 +47,19 @@ pub fn scan(keys: [Crossing], held: [Crossing]) -> List<Crossing> {
     columns.has(key.column)
   })
 }
+
+// Whether pressing or releasing one key gives a combination that scans the same.
+pub fn is_ambiguous(keys: [Crossing], held: [Crossing]) -> Bool {
+  reading = scan(keys, held)
+  reading.size > held.size
+    or held.any(key => scan(keys, held.filter(other => other != key)) == reading)
+}
+
+pub fn subsets(keys: [Crossing], max_size: Int) -> List<List<Crossing>> {
+  var all: List<List<Crossing>> = [[]]
+  for key in keys {
+    all += all.filter(subset => subset.size < max_size).map(subset => subset + [key])
+  }
+
+  all
+}

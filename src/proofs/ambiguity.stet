@@ -1,0 +1,111 @@
+part of ambiguity
+
+pub proof fn connects_is_an_equivalence(held: [Crossing]) {
+  claim every a: Wire { connects(held, a, a) }
+  claim every a: Wire {
+    every b: Wire { connects(held, a, b) == connects(held, b, a) }
+  }
+
+  claim every a: Wire {
+    every b: Wire {
+      every c: Wire {
+        if connects(held, a, b) and connects(held, b, c) { connects(held, a, c) }
+      }
+    }
+  }
+
+  if not held.is_empty() { connects_is_an_equivalence(held[..held.size - 1]) }
+}
+
+pub proof fn held_keys_read_pressed(held: [Crossing]) {
+  claim every key in held { reads_pressed(held, key) }
+
+  if not held.is_empty() {
+    connects_is_an_equivalence(held[..held.size - 1])
+    held_keys_read_pressed(held[..held.size - 1])
+  }
+}
+
+// Whatever some keys connect is also connected by any combination that makes them read as pressed.
+proof fn connections_carry_over(keys: [Crossing], held: [Crossing], a: Wire, b: Wire) {
+  require every key in keys { reads_pressed(held, key) }
+  claim if connects(keys, a, b) { connects(held, a, b) }
+
+  connects_is_an_equivalence(held)
+  if keys.last() is some(key) {
+    others = keys[..keys.size - 1]
+    connections_carry_over(others, held, a, b)
+    connections_carry_over(others, held, a, :row(key.row))
+    connections_carry_over(others, held, a, :column(key.column))
+    connections_carry_over(others, held, :row(key.row), b)
+    connections_carry_over(others, held, :column(key.column), b)
+  }
+}
+
+proof fn more_keys_connect_more(fewer: [Crossing], more: [Crossing]) {
+  require every key in fewer { more.has(key) }
+  claim every a: Wire {
+    every b: Wire {
+      if connects(fewer, a, b) { connects(more, a, b) }
+    }
+  } by {
+    held_keys_read_pressed(more)
+    connections_carry_over(fewer, more, a, b)
+  }
+}
+
+pub proof fn more_keys_press_more(fewer: [Crossing], more: [Crossing], key: Crossing) {
+  require every each in fewer { more.has(each) }
+  claim if reads_pressed(fewer, key) { reads_pressed(more, key) }
+
+  more_keys_connect_more(fewer, more)
+}
+
+proof fn pressing_each_other_reads_alike(matrix: Matrix, a: [Crossing], b: [Crossing]) {
+  require every key in a { reads_pressed(b, key) }
+  require every key in b { reads_pressed(a, key) }
+  claim read_alike(matrix, a, b)
+
+  prove every key in matrix.keys { reads_pressed(a, key) == reads_pressed(b, key) } by {
+    connections_carry_over(a, b, :row(key.row), :column(key.column))
+    connections_carry_over(b, a, :row(key.row), :column(key.column))
+  }
+}
+
+pub proof fn clean_has_no_phantom(matrix: Matrix, held: [Crossing], key: Crossing) {
+  require is_clean(matrix, held), matrix.keys.has(key)
+  claim reads_pressed(held, key) == held.has(key)
+
+  held_keys_read_pressed(held)
+  if not held.has(key) { more_keys_press_more(held, released(held, key), key) }
+}
+
+spec fn masks_none(held: [Crossing]) -> Bool {
+  every key in held { not is_bypassed(held, key) }
+}
+
+proof fn masking_after_one_more(held: [Crossing], key: Crossing) {
+  require masks_none(held)
+  claim if not reads_pressed(held, key) { masks_none(held + [key]) }
+
+  if not reads_pressed(held, key) {
+    held_keys_read_pressed(held)
+    more_keys_press_more(released(held + [key], key), held, key)
+    prove every other in held { not is_bypassed(held + [key], other) } by {
+      prove released(held + [key], other) == released(held, other) + [key]
+      more_keys_connect_more(released(held, other), held)
+      connects_is_an_equivalence(held)
+    }
+  }
+}
+
+proof fn clean_means_no_mask_or_phantom(matrix: Matrix, held: [Crossing]) {
+  require matrix.has_all(held)
+  claim is_clean(matrix, held)
+    == (masks_none(held)
+      and every key in matrix.keys { held.has(key) or not reads_pressed(held, key) })
+
+  prove every key in matrix.keys {
+    if not held.has(key) { released(held, key) == held }
+  }
+}
