@@ -109,3 +109,15 @@ proof fn clean_means_no_mask_or_phantom(matrix: Matrix, held: [Crossing]) {
     if not held.has(key) { released(held, key) == held }
   }
 }
+
+// Adding a key to a clean combination can only spoil it by a phantom.
+pub proof fn clean_after_one_more(matrix: Matrix, held: [Crossing], key: Crossing) {
+  require matrix.has_all(held), is_clean(matrix, held), matrix.keys.has(key), not held.has(key)
+  claim is_clean(matrix, held + [key]) == every other in matrix.keys {
+    other == key or held.has(other) or not reads_pressed(held + [key], other)
+  }
+
+  clean_has_no_phantom(matrix, held, key)
+  masking_after_one_more(held, key)
+  clean_means_no_mask_or_phantom(matrix, held + [key])
+}
