@@ -75,6 +75,8 @@ fn count_bridges(ends: [(Size, Size)], net_count: Size) -> List<List<Int>> {
   bridges
 }
 
+pub fn Lookahead.key_count(self) -> Size { @ends.size }
+
 // `key` is the index in the matrix of a key that isn't held.
 pub fn Lookahead.can_add(self, key: Size) -> Bool {
   (a, b) = @ends[key]

@@ -121,3 +121,12 @@ pub proof fn clean_after_one_more(matrix: Matrix, held: [Crossing], key: Crossin
   masking_after_one_more(held, key)
   clean_means_no_mask_or_phantom(matrix, held + [key])
 }
+
+pub proof fn ambiguous_after_one_more(matrix: Matrix, held: [Crossing], key: Crossing) {
+  require not is_clean(matrix, held)
+  claim not is_clean(matrix, held + [key])
+
+  if matrix.keys.first_where(each => is_bypassed(held, each)) is some(bypassed) {
+    more_keys_press_more(released(held, bypassed), released(held + [key], bypassed), bypassed)
+  }
+}
