@@ -1,0 +1,41 @@
+// What the developer supplies: named keys on a matrix, and the combinations that matter.
+import ./matrix { Crossing, Matrix, are_distinct }
+
+// A key's index in `names`, which is also the index in the matrix of the crossing where it starts.
+pub type KeyId = Size
+pub type Weight = Int where it >= 1
+pub type Kind = essential | shortcut | typing
+pub data Combination { kind: Kind, weight: Weight, keys: List<KeyId> }
+
+pub type Keyboard {
+  pub readonly matrix: Matrix,
+  pub readonly names: List<Text> = [],
+  pub readonly pinned: Set<KeyId> = Set(),
+  pub readonly combinations: List<Combination> = [],
+}
+  claim @names.size == @matrix.keys.size
+  claim every combination in @combinations { combination.is_among(@names.size) }
+
+pub spec fn Combination.is_among(self, key_count: Int) -> Bool {
+  are_distinct(@keys) and every key in @keys { key < key_count }
+}
+
+pub fn Keyboard.new(row_count: Size, column_count: Size) -> Keyboard {
+  Keyboard { matrix: Matrix(row_count, column_count) }
+}
+
+pub fn Keyboard.add_key(edit self, name: Str, crossing: Crossing) {
+  // allow(slow-guard): one pass over the keys is nothing beside counting their combinations.
+  @matrix.add_key(crossing)
+  @names.push(name)
+}
+
+pub fn Keyboard.find(self, name: Str) -> KeyId? { @names.find_where(each => each == name) }
+
+pub fn Keyboard.pin(edit self, key: KeyId) { @pinned.add(key) }
+
+pub fn Keyboard.add_combination(edit self, take combination: Combination) {
+  proved require combination.is_among(@names.size)
+
+  @combinations.push(combination)
+}

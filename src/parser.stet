@@ -1,0 +1,135 @@
+// Reads a keyboard's description. README.md gives the format.
+import ./keyboard { Combination, KeyId, Keyboard, Kind, Weight }
+import ./matrix { Crossing, are_distinct }
+
+// It has two characters, so that every punctuation key can go by its own symbol.
+pub const empty_crossing = "--"
+
+pub type Problem =
+  | not_utf8
+  | control_character
+  | unknown_keyword(Text)
+  | uneven_row(found: Int, expected: Int)
+  | placed_twice(Text)
+  | empty_grid
+  | bad_weight
+  | no_keys
+  | unknown_key(Text)
+  | listed_twice(Text)
+
+pub data Mistake { line_number: Int?, problem: Problem }
+
+type Keyword = row | pin | combination(Kind)
+type Statement { line_number: Int, keyword: Keyword, words: List<Str> }
+
+fn Problem.message(self) -> Text {
+  match self {
+    :not_utf8 => "the text isn't UTF-8"
+    :control_character => "a word has a control character in it"
+    :unknown_keyword(word) => "expected row, pin, essential, shortcut or typing, but found '{word}'"
+    :uneven_row(found, expected) =>
+      "this row has {found.with_noun("crossing")}, but the first has {expected}"
+    :placed_twice(name) => "'{name}' is on the grid twice (an empty crossing is {empty_crossing})"
+    :empty_grid => "the grid has no keys: add a line such as 'row Esc Q W'"
+    :bad_weight => "expected a weight, which is a whole number from 1 to 2^63 - 1"
+    :no_keys => "expected at least one key"
+    :unknown_key(name) => "no key on the grid is named '{name}'"
+    :listed_twice(name) => "'{name}' is listed twice"
+  }
+}
+
+pub fn Mistake.message(self) -> Text {
+  line_number = @line_number else return @problem.message()
+  "line {line_number}: {@problem.message()}"
+}
+
+fn Statement.mistake(self, take problem: Problem) -> Mistake {
+  Mistake { line_number: @line_number, problem }
+}
+
+pub fn parse(input: [u8]) -> Keyboard {
+  statements = split_statements(input)
+  var keyboard = parse_grid(statements.filter(statement => statement.keyword is :row))
+  for statement in statements {
+    match statement.keyword {
+      :row => {}
+      :pin => for key in parse_keys(keyboard, statement, statement.words) { keyboard.pin(key) }
+      :combination(kind) => keyboard.add_combination(parse_combination(keyboard, statement, kind))
+    }
+  }
+
+  keyboard
+}
+
+fn split_statements(input: [u8]) -> List<Statement> {
+  without_byte_order_mark = input.strip_prefix("\u{feff}") else input
+  var statements = List<Statement>()
+  for index, bytes in without_byte_order_mark.split('\n').list() {
+    line_number = index + 1
+    line = bytes.utf8() else fail Mistake { line_number, problem: :not_utf8 }
+    words = line.words().list()
+    first = words.first() else continue
+    if first.starts_with("#") { continue }
+    if words.any(word => word.chars.any(c => c.is_unsafe_to_print())) {
+      fail Mistake { line_number, problem: :control_character }
+    }
+
+    keyword = parse_keyword(first)
+      else fail Mistake { line_number, problem: :unknown_keyword(first) }
+    statements.push(Statement { line_number, keyword, words: copy words[1..] })
+  }
+
+  statements
+}
+
+fn parse_keyword(word: Str) -> Keyword? {
+  match word {
+    "row" => :row
+    "pin" => :pin
+    else => :combination(try Kind.from_name(word))
+  }
+}
+
+fn parse_grid(rows: [Statement]) -> Keyboard {
+  first = rows.first() else fail Mistake { line_number: none, problem: :empty_grid }
+  column_count = first.words.size
+  var keyboard = Keyboard(rows.size, column_count)
+  for row, statement in rows {
+    if statement.words.size != column_count {
+      fail statement.mistake(:uneven_row(statement.words.size, column_count))
+    }
+
+    for column, name in statement.words {
+      if name == empty_crossing { continue }
+      if keyboard.find(name) is not none { fail statement.mistake(:placed_twice(name)) }
+      keyboard.add_key(name, Crossing { row, column })
+    }
+  }
+
+  if keyboard.names.is_empty() { fail first.mistake(:empty_grid) }
+  keyboard
+}
+
+fn parse_combination(keyboard: Keyboard, statement: Statement, kind: Kind) -> Combination {
+  claim if succeeds { result.is_among(keyboard.names.size) }
+
+  number = statement.words.first()?.to_int() else fail statement.mistake(:bad_weight)
+  weight = Weight.of(number) else fail statement.mistake(:bad_weight)
+  Combination { kind, weight, keys: parse_keys(keyboard, statement, statement.words[1..]) }
+}
+
+fn parse_keys(keyboard: Keyboard, statement: Statement, names: [Str]) -> List<KeyId> {
+  claim if succeeds {
+    are_distinct(result) and every key in result { key < keyboard.names.size }
+  }
+
+  if names.is_empty() { fail statement.mistake(:no_keys) }
+  var keys = List<KeyId>()
+  for name in names {
+    key = keyboard.find(name) else fail statement.mistake(:unknown_key(name))
+    if keys.has(key) { fail statement.mistake(:listed_twice(name)) }
+    keys.push(key)
+  }
+
+  keys
+}

@@ -1,0 +1,64 @@
+const sample = """
+  # Lines may come in any order.
+  essential 9 Ctrl #
+  row Ctrl -- é
+
+  row . - #
+  pin Ctrl
+  shortcut 5 Ctrl -
+  typing 1 é .
+  """
+
+fn complaint(input: [u8]) -> Text {
+  _ = parse(input) catch mistake { return mistake.message() }
+  "accepted"
+}
+
+test "reads every kind of line" {
+  keyboard = parse(each(copy sample, "\u{feff}" + sample.replace("\n", "\r\n").replace(" ", " \t")))
+  expect keyboard.names == ["Ctrl", "é", ".", "-", "#"]
+  expect (keyboard.matrix.row_count, keyboard.matrix.column_count) == (2, 3)
+  expect keyboard.matrix.keys.map(key => (key.row, key.column))
+    == [(0, 0), (0, 2), (1, 0), (1, 1), (1, 2)]
+  expect keyboard.pinned.keys() == [0]
+  expect keyboard.combinations == [
+    Combination { kind: :essential, weight: 9, keys: [0, 4] },
+    Combination { kind: :shortcut, weight: 5, keys: [0, 3] },
+    Combination { kind: :typing, weight: 1, keys: [1, 2] },
+  ]
+}
+
+test "says what's wrong with a grid" {
+  expect complaint("") == "the grid has no keys: add a line such as 'row Esc Q W'"
+  expect parse(each("row", "row -- --")) fails Mistake { problem: :empty_grid, .. }
+  expect complaint("row A B\n\nrow C") == "line 3: this row has 1 crossing, but the first has 2"
+  expect complaint("row A .\nrow . B")
+    == "line 2: '.' is on the grid twice (an empty crossing is --)"
+}
+
+test "says what's wrong with a list of keys" {
+  expect complaint("row A\npin a") == "line 2: no key on the grid is named 'a'"
+  expect complaint("row A --\ntyping 1 A --") == "line 2: no key on the grid is named '--'"
+  expect complaint("row A B\nshortcut 1 A B A") == "line 2: 'A' is listed twice"
+  expect complaint("row A\n{each("pin", "essential 3")}") == "line 2: expected at least one key"
+}
+
+test "refuses a weight that's missing or out of range" {
+  rest = each("", "A", "0 A", "-1 A", "1.5 A", "9223372036854775808 A")
+  expect complaint("row A\nshortcut {rest}")
+    == "line 2: expected a weight, which is a whole number from 1 to 2^63 - 1"
+}
+
+test "refuses text that it can't understand or safely print" {
+  expect complaint("rows A")
+    == "line 1: expected row, pin, essential, shortcut or typing, but found 'rows'"
+  expect complaint("row \u{1b}[2J") == "line 1: a word has a control character in it"
+  expect complaint(['\n', 0xff]) == "line 2: the text isn't UTF-8"
+}
+
+test "damaged input doesn't cause a panic" (position: u16, new_byte: u8?) {
+  var input = copy sample.bytes
+  index = Int(position) % input.size
+  if new_byte is some(byte) { input[index] = byte } else { input.truncate(index) }
+  _ = complaint(input)
+}
