@@ -1,0 +1,51 @@
+// Where each key is, and how much trouble that gives the listed combinations.
+import ./ambiguity { is_ambiguous, is_clean }
+import ./keyboard { Combination, KeyId, Keyboard }
+import ./matrix { Crossing, are_distinct }
+
+// The crossing of each key, by its KeyId.
+pub type Layout { pub readonly crossings: List<Crossing> }
+  claim are_distinct(@crossings)
+
+// Whether every key is on one of the crossings that had a key to begin with.
+pub spec fn Layout.fits(self, keyboard: Keyboard) -> Bool {
+  @crossings.size == keyboard.names.size and keyboard.matrix.has_all(@crossings)
+}
+
+pub spec fn Layout.keeps_clean(self, keyboard: Keyboard, combination: Combination) -> Bool {
+  combination.is_among(@crossings.size)
+    and is_clean(keyboard.matrix, combination.keys.map(key => @crossings[key]))
+}
+
+// Returns the layout that the developer gave.
+pub fn Layout.new(keyboard: Keyboard) -> Layout {
+  claim result.fits(keyboard), result.crossings == keyboard.matrix.keys
+
+  Layout { crossings: keyboard.matrix.keys }
+}
+
+pub fn Layout.key_at(self, crossing: Crossing) -> KeyId? { @crossings.find(crossing) }
+
+pub fn Layout.held(self, combination: Combination) -> List<Crossing> {
+  combination.keys.map(key => @crossings[key])
+}
+
+pub fn Layout.troubles(self, keyboard: Keyboard, combination: Combination) -> Bool {
+  proved require @fits(keyboard), combination.is_among(keyboard.names.size)
+  claim result == not @keeps_clean(keyboard, combination)
+
+  is_ambiguous(keyboard.matrix, @held(combination))
+}
+
+// Returns the ambiguous combinations, with the essential ones first and then the heaviest.
+pub fn Layout.troubled(self, keyboard: Keyboard) -> List<Combination> {
+  proved require @fits(keyboard)
+  claim every found in result { keyboard.combinations.has(found) }
+  claim every listed in keyboard.combinations {
+    result.has(listed) == not @keeps_clean(keyboard, listed)
+  }
+
+  keyboard.combinations
+    .filter(combination => @troubles(keyboard, combination))
+    .sorted_by(combination => (combination.kind is not :essential, -combination.weight))
+}

@@ -1,0 +1,32 @@
+import ./parser { parse }
+
+test "an empty crossing isn't a phantom" {
+  expect troubles(parse("row A B\nrow C --\nshortcut 1 A B C"))
+    == "Troubled: 0 of 1 listed combination\n"
+}
+
+test "explains phantom and masked keys, with essential shortcuts first and then by weight" {
+  keyboard =
+    parse("row A B\nrow C D\ntyping 2 A B C D\nshortcut 3 A B C\nessential 1 B C D\ntyping 9 A D")
+  expect troubles(keyboard) == """
+    Troubled: 3 of 4 listed combinations (1 essential), weight 6 of 15
+
+    B+C+D (essential, weight 1)
+      phantom A: row 0 -[B]- column 1 -[D]- row 1 -[C]- column 0
+
+    A+B+C (shortcut, weight 3)
+      phantom D: row 1 -[C]- column 0 -[A]- row 0 -[B]- column 1
+
+    A+B+C+D (typing, weight 2)
+      masked A: row 0 -[B]- column 1 -[D]- row 1 -[C]- column 0
+      masked B: row 0 -[A]- column 0 -[C]- row 1 -[D]- column 1
+      masked C: row 1 -[D]- column 1 -[B]- row 0 -[A]- column 0
+      masked D: row 1 -[C]- column 0 -[A]- row 0 -[B]- column 1
+
+    """
+}
+
+test "the largest weights add up" {
+  keyboard = parse("row A B\nrow C D" + "\nshortcut {Int.max_value()} A B C".repeat(2))
+  expect troubles(keyboard).contains("weight 18,446,744,073,709,551,614 of")
+}
