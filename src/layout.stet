@@ -24,6 +24,21 @@ pub fn Layout.new(keyboard: Keyboard) -> Layout {
   Layout { crossings: keyboard.matrix.keys }
 }
 
+pub spec fn Layout.is_swap_of(self, before: Layout, first: KeyId, second: KeyId) -> Bool {
+  was = before.crossings
+  first < was.size
+    and second < was.size
+    and @crossings == was.with_item_at(first, was[second]).with_item_at(second, was[first])
+}
+
+pub fn Layout.swapped(self, first: KeyId, second: KeyId) -> Layout {
+  claim result.is_swap_of(self, first, second)
+
+  var crossings = @crossings
+  crossings.swap(first, second)
+  Layout { crossings }
+}
+
 pub fn Layout.key_at(self, crossing: Crossing) -> KeyId? { @crossings.find(crossing) }
 
 pub fn Layout.held(self, combination: Combination) -> List<Crossing> {

@@ -1,0 +1,164 @@
+// Searches for swaps of two keys that protect the listed combinations. It's greedy: it takes the
+// best single swap, and looks again, until none helps.
+import ./keyboard { Combination, KeyId, Keyboard }
+import ./layout { Layout }
+
+// Two keys that trade places, and the layout that results.
+pub data Swap { first: KeyId, second: KeyId, layout: Layout }
+
+// What a swap fixes, less what it troubles. Essential shortcuts outrank any weight.
+type Gain { essentials: Int = 0, weight: i128 = 0 }
+
+Gain is Ordered
+
+pub spec fn keeps_pins(keyboard: Keyboard, before: Layout, after: Layout) -> Bool {
+  every key in keyboard.pinned { after.crossings.get(key) == before.crossings.get(key) }
+}
+
+pub spec fn keeps_essentials(keyboard: Keyboard, before: Layout, after: Layout) -> Bool {
+  every listed in keyboard.combinations {
+    if listed.kind is :essential and before.keeps_clean(keyboard, listed) {
+      after.keeps_clean(keyboard, listed)
+    }
+  }
+}
+
+pub spec fn clean_essentials(keyboard: Keyboard, layout: Layout, listed: [Combination]) -> Int {
+  listed.count(each => each.kind is :essential and layout.keeps_clean(keyboard, each))
+}
+
+pub spec fn clean_weight(keyboard: Keyboard, layout: Layout, listed: [Combination]) -> Int {
+  listed.sum(each => if layout.keeps_clean(keyboard, each) { each.weight } else { 0 })
+}
+
+pub spec fn improves(keyboard: Keyboard, before: Layout, after: Layout) -> Bool {
+  listed = keyboard.combinations
+  keeps_essentials(keyboard, before, after)
+    and (clean_essentials(keyboard, after, listed) > clean_essentials(keyboard, before, listed)
+      or clean_weight(keyboard, after, listed) > clean_weight(keyboard, before, listed))
+}
+
+pub spec fn Swap.is_good_after(self, keyboard: Keyboard, before: Layout) -> Bool {
+  @layout.is_swap_of(before, @first, @second)
+    and @layout.fits(keyboard)
+    and keeps_pins(keyboard, before, @layout)
+    and improves(keyboard, before, @layout)
+}
+
+// Returns swaps to make in order, starting from `start`.
+pub fn suggest(keyboard: Keyboard, start: Layout, max_swaps: Size?) -> List<Swap> {
+  proved require start.fits(keyboard)
+  claim is_good_sequence(keyboard, start, result)
+
+  // Wherever the developer stops, no pinned key has moved and no essential shortcut has broken.
+  claim every swap in result {
+    keeps_pins(keyboard, start, swap.layout) and keeps_essentials(keyboard, start, swap.layout)
+  }
+
+  var swaps = List<Swap>(), layout = start
+  while swaps.size != max_swaps {
+    invariant layout == layout_before(start, swaps, swaps.size), layout.fits(keyboard)
+    invariant is_good_sequence(keyboard, start, swaps)
+    invariant every made in swaps {
+      keeps_pins(keyboard, start, made.layout) and keeps_essentials(keyboard, start, made.layout)
+    }
+
+    swap = best_swap(keyboard, layout) else break
+    layout = swap.layout
+    swaps.push(swap)
+  }
+
+  swaps
+}
+
+pub spec fn layout_before(start: Layout, swaps: [Swap], at: Int) -> Layout {
+  swaps.get(at - 1)?.layout else start
+}
+
+pub spec fn is_good_sequence(keyboard: Keyboard, start: Layout, swaps: [Swap]) -> Bool {
+  every at, swap in swaps {
+    swap.is_good_after(keyboard, layout_before(start, swaps, at))
+  }
+}
+
+fn best_swap(keyboard: Keyboard, before: Layout) -> Swap? {
+  proved require before.fits(keyboard)
+  claim if result is some(swap) { swap.is_good_after(keyboard, before) }
+
+  was_troubled = keyboard.combinations.map(listed => before.troubles(keyboard, listed))
+  var best: Swap? = none, best_gain = Gain {}
+  for first in 0..keyboard.names.size {
+    invariant best_gain >= Gain {}
+    invariant if best is some(found) { found.is_good_after(keyboard, before) }
+
+    for second in first + 1..keyboard.names.size {
+      invariant best_gain >= Gain {}
+      invariant if best is some(found) { found.is_good_after(keyboard, before) }
+
+      if keyboard.pinned.has(first) or keyboard.pinned.has(second) { continue }
+      swap = Swap { first, second, layout: before.swapped(first, second) }
+      gain = gain_of(keyboard, swap, proof_only(before), was_troubled) else continue
+      if gain > best_gain {
+        best = swap
+        best_gain = gain
+      }
+    }
+  }
+
+  best
+}
+
+// Returns none if the swap breaks an essential shortcut.
+fn gain_of(
+  keyboard: Keyboard,
+  swap: Swap,
+  before: ProofOnly<Layout>,
+  was_troubled: [Bool],
+) -> Gain? {
+  proved require swap.layout.fits(keyboard), swap.layout.is_swap_of(before, swap.first, swap.second)
+  proved require was_troubled
+    == keyboard.combinations.map(listed => not before.keeps_clean(keyboard, listed))
+  claim (result is not none) == keeps_essentials(keyboard, before, swap.layout)
+  claim if result is some(gain) {
+    gain.is_between(keyboard, before, swap.layout, keyboard.combinations)
+  }
+
+  var gain = Gain {}
+  for at, listed in keyboard.combinations {
+    invariant gain.is_between(keyboard, before, swap.layout, keyboard.combinations[..at])
+    invariant every done in keyboard.combinations[..at] {
+      if done.kind is :essential and before.keeps_clean(keyboard, done) {
+        swap.layout.keeps_clean(keyboard, done)
+      }
+    }
+
+    if not listed.keys.has(swap.first) and not listed.keys.has(swap.second) {
+      prove listed.keys.map(key => swap.layout.crossings[key])
+        == listed.keys.map(key => before.crossings[key])
+      continue
+    }
+
+    is_troubled = swap.layout.troubles(keyboard, listed)
+    if is_troubled and not was_troubled[at] {
+      if listed.kind is :essential { return none }
+      gain.weight -= listed.weight
+    } else if was_troubled[at] and not is_troubled {
+      if listed.kind is :essential { gain.essentials += 1 }
+      gain.weight += listed.weight
+    }
+  }
+
+  gain
+}
+
+spec fn Gain.is_between(
+  self,
+  keyboard: Keyboard,
+  before: Layout,
+  after: Layout,
+  listed: [Combination],
+) -> Bool {
+  @essentials
+      == clean_essentials(keyboard, after, listed) - clean_essentials(keyboard, before, listed)
+    and @weight == clean_weight(keyboard, after, listed) - clean_weight(keyboard, before, listed)
+}
