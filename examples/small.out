@@ -17,3 +17,22 @@ Ctrl+Shift+T (shortcut, weight 40)
 
 T+H+E (typing, weight 10)
   phantom Z: row 2 -[E]- column 2 -[T]- row 1 -[H]- column 3
+
+Make these swaps in order. You can stop after any of them.
+
+1. Swap Alt (row 0, column 1) with T (row 1, column 2)
+  fixes Ctrl+Alt+Del (essential, weight 100)
+  fixes T+H+E (typing, weight 10)
+  now troubled: 1 of 5 listed combinations (0 essential), weight 40 of 260
+
+2. Swap Shift (row 1, column 0) with H (row 1, column 3)
+  fixes Ctrl+Shift+T (shortcut, weight 40)
+  now troubled: 0 of 5 listed combinations
+
+The grid after these swaps:
+
+row  Ctrl  T    Esc  --
+row  H     Del  Alt  Shift
+row  --    S    E    Z
+
+Every listed combination is now clean.

@@ -4,17 +4,20 @@ import system
 import ./parser
 import ./report
 
-// Counts the key combinations that a keyboard's wiring can't tell apart, and explains each troubled
-// shortcut.
+// Counts the key combinations that a keyboard's wiring can't tell apart,
+// explains each troubled shortcut, and suggests swaps of keys.
 //
-// FILE, or else standard input, describes the keyboard in lines like these:
+// row Ctrl Shift -- C    the keys on a row wire, with -- at an empty crossing
+// pin Ctrl               keys that mustn't move
+// essential 90 Ctrl C    a weight and keys, for a shortcut that mustn't break
+// shortcut 40 Ctrl T     any other shortcut
+// typing 5 T H E         keys that overlap in fast typing
 //
-//   row Ctrl Shift --      the keys on a row wire, with -- at an empty crossing
-//   pin Ctrl               keys that mustn't move
-//   essential 90 Ctrl C    a weight and keys, for a shortcut that mustn't break
-//   shortcut 40 Ctrl T     any other shortcut
-//   typing 5 T H E         keys that overlap in fast typing
-data Options { file: cli.FileOrDash? }
+// FILE, or else standard input, describes the keyboard in lines like those.
+data Options {
+  file: cli.FileOrDash?,
+  max_swaps: Size?,  // suggest at most this many swaps
+}
 
 Options is cli.Cli { file as "FILE" }
 
@@ -28,7 +31,11 @@ fn main() -> u8 {
     return io.report(1, "phantom-keys: {system.unquoted_line(mistake.message())}")
   }
 
-  sections = [report.counts(keyboard.matrix), report.troubles(keyboard)]
+  sections = [
+    report.counts(keyboard.matrix),
+    report.troubles(keyboard),
+    report.suggestions(keyboard, options.max_swaps),
+  ]
   io.with_stdout(add => add(sections.join("\n"))) catch e {
     return io.report(3, "phantom-keys: the output is incomplete: {e}")
   }

@@ -15,6 +15,15 @@ test "reports on a file or on standard input" with scenarios {
   })
 }
 
+test "--max-swaps cuts the search short" with scenarios {
+  with_tool(() => {
+    output = run_command("small.txt --max-swaps 1").stdout
+    expect output.contains("1. Swap") and not output.contains("2. Swap")
+    expect output.contains("The search stopped at --max-swaps.")
+    expect run_command("small.txt --max-swaps -1").exit_code == 2
+  })
+}
+
 test "a mistake in the description exits with 1, and one in the command with 2" with scenarios {
   with_tool(() => {
     expect run_command("", input: "row A\npin B") == CommandResult {

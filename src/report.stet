@@ -2,9 +2,11 @@
 import unicode
 import ./bypass { Bypass }
 import ./census
-import ./keyboard { Combination, Keyboard }
+import ./keyboard { Combination, KeyId, Keyboard }
 import ./layout { Layout }
 import ./matrix { Crossing, Matrix, Wire }
+import ./parser
+import ./swaps
 
 pub fn counts(matrix: Matrix) -> Text {
   var rows: List<List<Text>> = [["Keys held", "Combinations", "Clean", "Ambiguous"]]
@@ -36,6 +38,63 @@ pub fn troubles(keyboard: Keyboard) -> Text {
   text
 }
 
+pub fn suggestions(keyboard: Keyboard, max_swaps: Size?) -> Text {
+  var layout = Layout(keyboard), troubled = layout.troubled(keyboard)
+  if troubled.is_empty() { return "No swaps are needed.\n" }
+
+  plan = swaps.suggest(keyboard, layout, max_swaps)
+  var text = ""
+  if not plan.is_empty() {
+    text.add("Make these swaps in order. You can stop after any of them.\n\n")
+  }
+
+  for at, swap in plan {
+    now_troubled = swap.layout.troubled(keyboard)
+    text.add("{at + 1}. Swap {placed(keyboard, layout, swap.first)}")
+    text.add(" with {placed(keyboard, layout, swap.second)}\n")
+    text.add(titles(keyboard, "fixes", troubled.filter(listed => not now_troubled.has(listed))))
+    text.add(titles(keyboard, "breaks", now_troubled.filter(listed => not troubled.has(listed))))
+    text.add("  now troubled: {summary(keyboard, now_troubled)}\n\n")
+    layout = swap.layout
+    troubled = now_troubled
+  }
+
+  if not plan.is_empty() {
+    text.add("The grid after these swaps:\n\n{grid(keyboard, layout)}\n")
+  }
+
+  text + conclusion(keyboard, troubled, is_at_limit: plan.size == max_swaps)
+}
+
+fn conclusion(keyboard: Keyboard, troubled: [Combination], is_at_limit: Bool) -> Text {
+  if troubled.is_empty() { return "Every listed combination is now clean.\n" }
+
+  reason = if is_at_limit {
+    "The search stopped at --max-swaps"
+  } else {
+    "No single allowed swap improves on that"
+  }
+
+  "{reason}.\n" + titles(keyboard, "still troubled:", troubled)
+}
+
+// These lines can replace the rows of the description.
+fn grid(keyboard: Keyboard, layout: Layout) -> Text {
+  empty_row: List<Text> = List.filled(keyboard.matrix.column_count, parser.empty_crossing)
+  var rows = List.filled(keyboard.matrix.row_count, empty_row)
+  for key, crossing in layout.crossings {
+    rows[crossing.row][crossing.column] = keyboard.names[key]
+  }
+
+  for edit cells in rows { cells.insert(0, "row") }
+  unicode.format_table(rows, [])
+}
+
+fn placed(keyboard: Keyboard, layout: Layout, key: KeyId) -> Text {
+  crossing = layout.crossings[key]
+  "{keyboard.names[key]} (row {crossing.row}, column {crossing.column})"
+}
+
 fn summary(keyboard: Keyboard, troubled: [Combination]) -> Text {
   listed = keyboard.combinations.size.with_noun("listed combination")
   if troubled.is_empty() { return "0 of {listed}" }
@@ -52,6 +111,10 @@ fn total_weight(combinations: [Combination]) -> Text {
 fn title(keyboard: Keyboard, combination: Combination) -> Text {
   names = combination.keys.map(key => keyboard.names[key]).join("+")
   "{names} ({combination.kind.name}, weight {combination.weight.with_commas()})"
+}
+
+fn titles(keyboard: Keyboard, label: Str, combinations: [Combination]) -> Text {
+  combinations.map(combination => "  {label} {title(keyboard, combination)}\n").join("")
 }
 
 fn path(keyboard: Keyboard, layout: Layout, found: Bypass) -> Text {

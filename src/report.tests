@@ -30,3 +30,33 @@ test "the largest weights add up" {
   keyboard = parse("row A B\nrow C D" + "\nshortcut {Int.max_value()} A B C".repeat(2))
   expect troubles(keyboard).contains("weight 18,446,744,073,709,551,614 of")
 }
+
+const dilemma = "row A B C\nrow D E F\npin A B E F\nshortcut 2 A B D\ntyping 1 A B C"
+
+test "shows what a swap costs as well as what it fixes" {
+  expect suggestions(parse(dilemma), none) == """
+    Make these swaps in order. You can stop after any of them.
+
+    1. Swap C (row 0, column 2) with D (row 1, column 0)
+      fixes A+B+D (shortcut, weight 2)
+      breaks A+B+C (typing, weight 1)
+      now troubled: 1 of 2 listed combinations (0 essential), weight 1 of 3
+
+    The grid after these swaps:
+
+    row  A  B  D
+    row  C  E  F
+
+    No single allowed swap improves on that.
+      still troubled: A+B+C (typing, weight 1)
+
+    """
+}
+
+test "says why there are no swaps" {
+  left = "  still troubled: A+B+D (shortcut, weight 2)\n"
+  expect suggestions(parse("row A"), none) == "No swaps are needed.\n"
+  expect suggestions(parse(dilemma), 0) == "The search stopped at --max-swaps.\n{left}"
+  expect suggestions(parse("{dilemma}\npin C"), none)
+    == "No single allowed swap improves on that.\n{left}"
+}
