@@ -1,0 +1,44 @@
+#!/bin/sh
+# Runs the built program, $PROGRAM, on keyboards of a real size.
+set -eu
+
+expect_line() {
+  tr -s ' ' < out | grep -qF -- "$1" || { echo "expected '$1' in: $(cat out)"; exit 1; }
+}
+
+"$PROGRAM" "$(dirname "$0")/../examples/laptop.txt" > out
+expect_line ' 5 32,801,517 '  # 85 choose 5
+expect_line 'phantom S: row 3 -[A]- column 1 -[Q]- row 2 -[W]- column 2'
+expect_line 'Every listed combination is now clean.'
+
+# A full grid of 8 by 18, with 300 scattered combinations of three to five keys.
+awk 'BEGIN {
+  for (row = 0; row < 8; row++) {
+    line = "row"
+    for (column = 0; column < 18; column++) line = line " k" (row * 18 + column)
+    print line
+  }
+}' > grid
+awk 'BEGIN {
+  print "pin k0 k1 k2"
+  for (n = 0; n < 300; n++) {
+    line = (n % 20 ? "typing " : "essential ") (1 + n * 7 % 100)
+    for (key = 0; key < 3 + n % 3; key++) line = line " k" ((n * 31 + key * key * (1 + n % 37)) % 139)
+    print line
+  }
+}' > list
+cat grid list | "$PROGRAM" > out
+
+# On a full grid, a combination is clean unless one of its keys shares both its row and its column
+# with others. These counts were worked out from that.
+expect_line ' 3 487,344 470,208 17,136'
+expect_line ' 4 17,178,876 15,152,544 2,026,332'
+expect_line ' 5 481,008,528 362,581,632 118,426,896'
+
+# Given the new grid, the program finds the trouble that it said was left, and no more swaps.
+expect_line 'row k0 k1 k2 '
+left=$(sed -n 's/^  now troubled: //p' out | tail -n 1)
+grep '^row ' out > new_grid
+cat new_grid list | "$PROGRAM" > out
+expect_line "Troubled: $left"
+if grep '^1\. Swap' out; then exit 1; fi
