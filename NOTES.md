@@ -22,4 +22,5 @@
 
 ## Other rules
 - The same keys may be listed as a combination more than once, and each listing counts.
-- Of equally good swaps, the one whose keys come first in the given grid is suggested.
+- Of equally good swaps, the one that moves keys of the least listed weight is suggested, and then
+  the one whose keys come first in the given grid.

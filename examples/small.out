@@ -20,19 +20,19 @@ T+H+E (typing, weight 10)
 
 Make these swaps in order. You can stop after any of them.
 
-1. Swap Alt (row 0, column 1) with T (row 1, column 2)
+1. Swap Alt (row 0, column 1) with H (row 1, column 3)
   fixes Ctrl+Alt+Del (essential, weight 100)
   fixes T+H+E (typing, weight 10)
   now troubled: 1 of 5 listed combinations (0 essential), weight 40 of 260
 
-2. Swap Shift (row 1, column 0) with H (row 1, column 3)
+2. Swap T (row 1, column 2) with E (row 2, column 2)
   fixes Ctrl+Shift+T (shortcut, weight 40)
   now troubled: 0 of 5 listed combinations
 
 The grid after these swaps:
 
-row  Ctrl  T    Esc  --
-row  H     Del  Alt  Shift
-row  --    S    E    Z
+row  Ctrl   H    Esc  --
+row  Shift  Del  E    Alt
+row  --     S    T    Z
 
 Every listed combination is now clean.

@@ -6,8 +6,14 @@ import ./layout { Layout }
 // Two keys that trade places, and the layout that results.
 pub data Swap { first: KeyId, second: KeyId, layout: Layout }
 
-// What a swap fixes, less what it troubles. Essential shortcuts outrank any weight.
-type Gain { essentials: Int = 0, weight: i128 = 0 }
+// Swaps are ranked by these fields, in order.
+type Gain {
+  essentials: Int = 0,  // how many essential shortcuts it fixes
+  weight: i128 = 0,     // the weight that it fixes, less the weight that it breaks
+  // Minus the weight of all the combinations that it moves a key of. A key that's used a lot, such
+  // as Ctrl, is likely to be in shortcuts that aren't listed too, so it's better left alone.
+  stability: i128 = 0,
+}
 
 Gain is Ordered
 
@@ -138,6 +144,7 @@ fn gain_of(
       continue
     }
 
+    gain.stability -= listed.weight
     is_troubled = swap.layout.troubles(keyboard, listed)
     if is_troubled and not was_troubled[at] {
       if listed.kind is :essential { return none }
@@ -161,4 +168,5 @@ spec fn Gain.is_between(
   @essentials
       == clean_essentials(keyboard, after, listed) - clean_essentials(keyboard, before, listed)
     and @weight == clean_weight(keyboard, after, listed) - clean_weight(keyboard, before, listed)
+    and @stability <= 0
 }

@@ -31,6 +31,12 @@ test "a pinned key stays, even if an essential shortcut needs it to move" {
   expect suggestions(dilemma + "essential 1 A B D\npin {each("C", "D")}") == []
 }
 
+test "of equally good swaps, the one that moves less used keys is taken" {
+  description = "row A B C\nrow D E F\npin A B E\nshortcut 2 A B D\n"
+  expect suggestions(description) == ["CD"]
+  expect suggestions(description + "shortcut 1 C E") == ["DF"]
+}
+
 test "nothing is suggested with no combinations, or a limit of 0" {
   expect suggestions(dilemma) == []
   expect suggestions(dilemma + "essential 1 A B D", max_swaps: 0) == []
@@ -59,14 +65,15 @@ fn clean_in(keyboard: Keyboard, places: [Crossing]) -> List<Combination> {
   )
 }
 
-fn score(clean: [Combination]) -> (Int, Int) {
-  (clean.count(listed => listed.kind is :essential), clean.sum(listed => listed.weight))
+fn score(clean: [Combination], disturbed: [Combination]) -> (Int, Int, Int) {
+  essentials = clean.count(listed => listed.kind is :essential)
+  (essentials, clean.sum(listed => listed.weight), -disturbed.sum(listed => listed.weight))
 }
 
 // Scores every swap from scratch, by scanning.
 fn plain_suggestions(keyboard: Keyboard, places: [Crossing]) -> List<Text> {
   clean = clean_in(keyboard, places)
-  var best_score = score(clean), best: (Text, List<Crossing>)? = none
+  var best_score = score(clean, []), best: (Text, List<Crossing>)? = none
   for first, first_name in keyboard.names {
     for second, second_name in keyboard.names {
       var moved = copy places
@@ -74,8 +81,10 @@ fn plain_suggestions(keyboard: Keyboard, places: [Crossing]) -> List<Text> {
       now_clean = clean_in(keyboard, moved)
       if keyboard.pinned.any(key => moved[key] != places[key]) { continue }
       if clean.any(listed => listed.kind is :essential and not now_clean.has(listed)) { continue }
-      if score(now_clean) > best_score {
-        best_score = score(now_clean)
+      disturbed =
+        keyboard.combinations.filter(listed => listed.keys.any(key => moved[key] != places[key]))
+      if score(now_clean, disturbed) > best_score {
+        best_score = score(now_clean, disturbed)
         best = (first_name + second_name, moved)
       }
     }
