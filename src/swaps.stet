@@ -1,5 +1,7 @@
 // Searches for swaps of two keys that protect the listed combinations. It's greedy: it takes the
 // best single swap, and looks again, until none helps.
+part proofs/swaps
+
 import ./keyboard { Combination, KeyId, Keyboard }
 import ./layout { Layout }
 
@@ -51,10 +53,16 @@ pub spec fn Swap.is_good_after(self, keyboard: Keyboard, before: Layout) -> Bool
     and improves(keyboard, before, @layout)
 }
 
+pub spec fn has_no_good_swap(keyboard: Keyboard, layout: Layout) -> Bool {
+  every swap: Swap { not swap.is_good_after(keyboard, layout) }
+}
+
 // Returns swaps to make in order, starting from `start`.
 pub fn suggest(keyboard: Keyboard, start: Layout, max_swaps: Size?) -> List<Swap> {
   proved require start.fits(keyboard)
   claim is_good_sequence(keyboard, start, result)
+  claim result.size == max_swaps
+    or has_no_good_swap(keyboard, layout_before(start, result, result.size))
 
   // Wherever the developer stops, no pinned key has moved and no essential shortcut has broken.
   claim every swap in result {
@@ -90,19 +98,24 @@ pub spec fn is_good_sequence(keyboard: Keyboard, start: Layout, swaps: [Swap]) -
 fn best_swap(keyboard: Keyboard, before: Layout) -> Swap? {
   proved require before.fits(keyboard)
   claim if result is some(swap) { swap.is_good_after(keyboard, before) }
+  claim if result is none { has_no_good_swap(keyboard, before) }
 
   was_troubled = keyboard.combinations.map(listed => before.troubles(keyboard, listed))
   var best: Swap? = none, best_gain = Gain {}
   for first in 0..keyboard.names.size {
-    invariant best_gain >= Gain {}
+    invariant best_gain >= Gain {}, (best is none) == (best_gain == Gain {})
     invariant if best is some(found) { found.is_good_after(keyboard, before) }
+    invariant if best is none { is_ruled_out_until(keyboard, before, first, first) }
 
+    proof a_key_needs_a_partner(keyboard, before)
     for second in first + 1..keyboard.names.size {
-      invariant best_gain >= Gain {}
+      invariant best_gain >= Gain {}, (best is none) == (best_gain == Gain {})
       invariant if best is some(found) { found.is_good_after(keyboard, before) }
+      invariant if best is none { is_ruled_out_until(keyboard, before, first, second) }
 
       if keyboard.pinned.has(first) or keyboard.pinned.has(second) { continue }
       swap = Swap { first, second, layout: before.swapped(first, second) }
+      proof one_more_is_ruled_out(keyboard, before, swap)
       gain = gain_of(keyboard, swap, proof_only(before), was_troubled) else continue
       if gain > best_gain {
         best = swap
@@ -156,17 +169,4 @@ fn gain_of(
   }
 
   gain
-}
-
-spec fn Gain.is_between(
-  self,
-  keyboard: Keyboard,
-  before: Layout,
-  after: Layout,
-  listed: [Combination],
-) -> Bool {
-  @essentials
-      == clean_essentials(keyboard, after, listed) - clean_essentials(keyboard, before, listed)
-    and @weight == clean_weight(keyboard, after, listed) - clean_weight(keyboard, before, listed)
-    and @stability <= 0
 }
