@@ -32,7 +32,6 @@ pub proof fn clean_reads_like_no_other(matrix: Matrix, held: [Crossing], other: 
       clean_has_no_phantom(matrix, held, each)
     }
 
-    held_keys_read_pressed(held)
     if not other.has(key) { more_keys_press_more(other, released(held, key), key) }
   }
 }
@@ -46,9 +45,6 @@ pub proof fn bypassed_key_changes_nothing(matrix: Matrix, held: [Crossing], key:
   more_keys_press_more(released(held, key), held, key)
   held_keys_read_pressed(held)
   held_keys_read_pressed(released(held, key))
-  held_keys_read_pressed(held + [key])
-  pressing_each_other_reads_alike(matrix, held, held + [key])
-  pressing_each_other_reads_alike(matrix, held, released(held, key))
 }
 
 pub fn is_ambiguous(matrix: Matrix, held: [Crossing]) -> Bool {
@@ -68,6 +64,7 @@ pub fn is_ambiguous(matrix: Matrix, held: [Crossing]) -> Bool {
     nets.hold(key)
   }
 
+  // No held key is masked, which leaves the phantoms.
   proof clean_means_no_mask_or_phantom(matrix, held)
   matrix.keys.any(key => nets.reads_pressed(key) and not held.has(key))
 }

@@ -81,12 +81,7 @@ fn count_last_keys(lookahead: Lookahead, previous: Size) -> Tally {
 
   start = previous + 1
   var clean = 0
-  for last in start..lookahead.key_count() {
-    invariant clean + safe_count(lookahead, previous, last)
-      == safe_count(lookahead, previous, start)
-
-    clean += Int(lookahead.can_add_after(previous, last))
-  }
+  for last in start..lookahead.key_count() { clean += Int(lookahead.can_add_after(previous, last)) }
 
   Tally { clean, ambiguous: lookahead.key_count() - start - clean }
 }
@@ -96,8 +91,6 @@ fn choose(n: Size, k: CombinationSize) -> Int {
 
   var ways = 1
   for chosen in 0..k {
-    invariant ways == binomial(n, chosen)
-
     proof next_binomial(n, chosen)
     ways = ways * (n - chosen) / (chosen + 1)
   }

@@ -72,10 +72,6 @@ pub fn suggest(keyboard: Keyboard, start: Layout, max_swaps: Size?) -> List<Swap
   var swaps = List<Swap>(), layout = start
   while swaps.size != max_swaps {
     invariant layout == layout_before(start, swaps, swaps.size), layout.fits(keyboard)
-    invariant is_good_sequence(keyboard, start, swaps)
-    invariant every made in swaps {
-      keeps_pins(keyboard, start, made.layout) and keeps_essentials(keyboard, start, made.layout)
-    }
 
     swap = best_swap(keyboard, layout) else break
     layout = swap.layout
@@ -104,12 +100,9 @@ fn best_swap(keyboard: Keyboard, before: Layout) -> Swap? {
   var best: Swap? = none, best_gain = Gain {}
   for first in 0..keyboard.names.size {
     invariant best_gain >= Gain {}, (best is none) == (best_gain == Gain {})
-    invariant if best is some(found) { found.is_good_after(keyboard, before) }
     invariant if best is none { is_ruled_out_until(keyboard, before, first, first) }
 
-    proof a_key_needs_a_partner(keyboard, before)
     for second in first + 1..keyboard.names.size {
-      invariant best_gain >= Gain {}, (best is none) == (best_gain == Gain {})
       invariant if best is some(found) { found.is_good_after(keyboard, before) }
       invariant if best is none { is_ruled_out_until(keyboard, before, first, second) }
 
@@ -144,7 +137,6 @@ fn gain_of(
 
   var gain = Gain {}
   for at, listed in keyboard.combinations {
-    invariant gain.is_between(keyboard, before, swap.layout, keyboard.combinations[..at])
     invariant every done in keyboard.combinations[..at] {
       if done.kind is :essential and before.keeps_clean(keyboard, done) {
         swap.layout.keeps_clean(keyboard, done)

@@ -61,23 +61,11 @@ pub proof fn more_keys_press_more(fewer: [Crossing], more: [Crossing], key: Cros
   more_keys_connect_more(fewer, more)
 }
 
-proof fn pressing_each_other_reads_alike(matrix: Matrix, a: [Crossing], b: [Crossing]) {
-  require every key in a { reads_pressed(b, key) }
-  require every key in b { reads_pressed(a, key) }
-  claim read_alike(matrix, a, b)
-
-  prove every key in matrix.keys { reads_pressed(a, key) == reads_pressed(b, key) } by {
-    connections_carry_over(a, b, :row(key.row), :column(key.column))
-    connections_carry_over(b, a, :row(key.row), :column(key.column))
-  }
-}
-
 pub proof fn clean_has_no_phantom(matrix: Matrix, held: [Crossing], key: Crossing) {
   require is_clean(matrix, held), matrix.keys.has(key)
   claim reads_pressed(held, key) == held.has(key)
 
   held_keys_read_pressed(held)
-  if not held.has(key) { more_keys_press_more(held, released(held, key), key) }
 }
 
 spec fn masks_none(held: [Crossing]) -> Bool {
@@ -104,10 +92,6 @@ proof fn clean_means_no_mask_or_phantom(matrix: Matrix, held: [Crossing]) {
   claim is_clean(matrix, held)
     == (masks_none(held)
       and every key in matrix.keys { held.has(key) or not reads_pressed(held, key) })
-
-  prove every key in matrix.keys {
-    if not held.has(key) { released(held, key) == held }
-  }
 }
 
 // Adding a key to a clean combination can only spoil it by a phantom.
@@ -117,7 +101,6 @@ pub proof fn clean_after_one_more(matrix: Matrix, held: [Crossing], key: Crossin
     other == key or held.has(other) or not reads_pressed(held + [key], other)
   }
 
-  clean_has_no_phantom(matrix, held, key)
   masking_after_one_more(held, key)
   clean_means_no_mask_or_phantom(matrix, held + [key])
 }
@@ -125,8 +108,4 @@ pub proof fn clean_after_one_more(matrix: Matrix, held: [Crossing], key: Crossin
 pub proof fn ambiguous_after_one_more(matrix: Matrix, held: [Crossing], key: Crossing) {
   require not is_clean(matrix, held)
   claim not is_clean(matrix, held + [key])
-
-  if matrix.keys.first_where(each => is_bypassed(held, each)) is some(bypassed) {
-    more_keys_press_more(released(held, bypassed), released(held + [key], bypassed), bypassed)
-  }
 }

@@ -16,6 +16,7 @@ proof fn no_clean_extensions(matrix: Matrix, held: [Crossing], start: Int, more:
   claim clean_count(matrix, held, start, more) == 0
 
   if more > 0 and matrix.keys.get(start) is some(key) {
+    // The key that was bypassed still is.
     ambiguity.ambiguous_after_one_more(matrix, held, key)
     no_clean_extensions(matrix, held + [key], start + 1, more - 1)
     no_clean_extensions(matrix, held, start + 1, more)

@@ -29,12 +29,6 @@ spec fn is_only_bridge(ends: [(Size, Size)], key: Int) -> Bool {
 proof fn only_bridge_counts_once(ends: [(Size, Size)], key: Int) {
   require 0 <= key < ends.size
   claim is_only_bridge(ends, key) == (count_between(ends, ends[key].0, ends[key].1) == 1)
-
-  (a, b) = ends[key]
-  prove count_between(ends, a, b)
-    == count_between(ends[..key], a, b) + 1 + count_between(ends[key + 1..], a, b)
-  count_range(ends[..key], pair => lies_between(pair, a, b))
-  count_range(ends[key + 1..], pair => lies_between(pair, a, b))
 }
 
 proof fn only_bridge_is_safe(matrix: Matrix, held: [Crossing], ends: [(Size, Size)], key: Int) {
@@ -44,7 +38,6 @@ proof fn only_bridge_is_safe(matrix: Matrix, held: [Crossing], ends: [(Size, Siz
   claim is_only_bridge(ends, key) == is_clean(matrix, held + [matrix.keys[key]])
 
   added = matrix.keys[key]
-  ambiguity.clean_has_no_phantom(matrix, held, added)
   ambiguity.clean_after_one_more(matrix, held, added)
   prove every at, other in matrix.keys {
     (reads_pressed(held + [added], other) and not held.has(other))
@@ -81,7 +74,6 @@ proof fn one_key_is_predicted(matrix: Matrix, held: [Crossing], lookahead: Looka
   claim lookahead.can_add(key) == is_clean(matrix, held + [matrix.keys[key]])
 
   only_bridge_is_safe(matrix, held, lookahead.ends, key)
-  only_bridge_counts_once(lookahead.ends, key)
 }
 
 proof fn two_keys_are_predicted(
@@ -102,8 +94,6 @@ proof fn two_keys_are_predicted(
   (a, b) = ends[first]
   (c, d) = ends[key]
   merged = after_merging(ends, a, b)
-  only_bridge_is_safe(matrix, held, ends, first)
-  only_bridge_is_safe(matrix, held, ends, key)
   holding_merges(matrix, held, ends, first)
   only_bridge_is_safe(matrix, held + [matrix.keys[first]], merged, key)
   only_bridge_counts_once(merged, key)

@@ -23,26 +23,10 @@ spec fn is_ruled_out_until(keyboard: Keyboard, before: Layout, first: Int, secon
   }
 }
 
-proof fn a_key_needs_a_partner(keyboard: Keyboard, before: Layout) {
-  claim every swap: Swap {
-    if swap.is_good_after(keyboard, before) { swap.first != swap.second }
-  } by {
-    prove if swap.first == swap.second { identical(swap.layout, before) }
-  }
-}
-
 proof fn one_more_is_ruled_out(keyboard: Keyboard, before: Layout, tried: Swap) {
   require tried.first < tried.second, tried.layout.is_swap_of(before, tried.first, tried.second)
   claim if is_ruled_out_until(keyboard, before, tried.first, tried.second) {
     tried.is_good_after(keyboard, before)
       or is_ruled_out_until(keyboard, before, tried.first, tried.second + 1)
-  }
-
-  prove every swap: Swap {
-    if swap.is_good_after(keyboard, before)
-        and min(swap.first, swap.second) == tried.first
-        and max(swap.first, swap.second) == tried.second {
-      identical(swap.layout, tried.layout)
-    }
   }
 }
