@@ -1,3 +1,5 @@
+import ./drawn { Listing }
+
 const sample = """
   # Lines may come in any order.
   essential 9 Ctrl #
@@ -26,6 +28,22 @@ test "reads every kind of line" {
     Combination { kind: :shortcut, weight: 5, keys: [0, 3] },
     Combination { kind: :typing, weight: 1, keys: [1, 2] },
   ]
+}
+
+test "reads every key, pin and combination of a drawn description, and no more" (seed: u64) {
+  given = drawn.description(seed)
+  keyboard = parse(given.text)
+  matrix = keyboard.matrix
+  var grid = List.filled(matrix.row_count, List<Text>.filled(matrix.column_count, "--"))
+  for key, crossing in matrix.keys { grid[crossing.row][crossing.column] = keyboard.names[key] }
+  expect grid == given.grid
+  expect keyboard.names == given.grid.flat_map(row => row).filter(name => name != "--")
+  expect Set.of(keyboard.pinned.map(key => keyboard.names[key])) == Set.of(given.pins)
+  expect given.listings == keyboard.combinations.map(listed => Listing {
+    kind: listed.kind.name,
+    weight: listed.weight,
+    names: listed.keys.map(key => keyboard.names[key]),
+  })
 }
 
 test "says what's wrong with a grid" {

@@ -1,0 +1,97 @@
+// Draws descriptions of keyboards, and keeps what each one says, so that a test needn't ask the
+// parser.
+import random
+
+pub data Listing { kind: Text, weight: Int, names: List<Text> }
+
+pub data Description {
+  grid: List<List<Text>>,  // the rows, with -- at an empty crossing
+  pins: List<Text>,
+  listings: List<Listing>,
+  text: Text,
+}
+
+// Many of these look like one another, or like the words of a description or a report.
+const key_names = "A a AA B Ctrl Ctrl2 é 界 7 # #1 + A+B - --- -[A]- row pin typing with masked"
+
+pub fn description(seed: u64) -> Description {
+  var rng = random.new(seed)
+  grid = draw_grid(edit rng)
+  names = grid.flat_map(row => row).filter(name => name != "--")
+
+  var pin_lines = List<List<Text>>()
+  for _ in 0..rng.below(3) {
+    pin_lines.push(rng.sample(names, 1 + rng.below(min(3, names.size))))
+  }
+
+  var listings = List<Listing>()
+  for _ in 0..rng.below(14) {
+    is_repeat = not listings.is_empty() and rng.chance(0.2)
+    listings.push(
+      if is_repeat { draw_repeat(edit rng, listings) } else { draw_listing(edit rng, names) }
+    )
+  }
+
+  lines = interleave(edit rng, [
+    grid.map(row => "row {row.join(" ")}"),
+    pin_lines.map(pinned => "pin {pinned.join(" ")}"),
+    listings.map(listing => "{listing.kind} {listing.weight} {listing.names.join(" ")}"),
+    rng.sample(["", " ", "# pin A", "#row A B", "# essential 1 A"], rng.below(4))
+      .map(line => copy line),
+  ])
+
+  Description {
+    grid,
+    pins: pin_lines.flat_map(pinned => pinned),
+    listings,
+    text: draw_text(edit rng, lines),
+  }
+}
+
+fn pick(edit rng: random.Rng, choices: [Str]) -> Text { choices[rng.below(choices.size)] }
+
+// A grid has at least one key, and may have wires with none.
+fn draw_grid(edit rng: random.Rng) -> List<List<Text>> {
+  row_count = [1, 2, 3, 3, 4, 4][rng.below(6)]
+  column_count = [1, 2, 3, 4, 4, 5][rng.below(6)]
+  size = row_count * column_count
+  key_count = size - rng.below(size / 2 + 1)
+  var cells = rng.sample(key_names.words().list(), key_count).map(name => copy name)
+  cells.grow_to(size, "--")
+  rng.shuffle(edit cells)
+  cells.chunks(column_count).map(row => copy row)
+}
+
+// Small weights make ties common, and the largest add up to more than an Int holds.
+fn draw_listing(edit rng: random.Rng, names: [Text]) -> Listing {
+  Listing {
+    kind: pick(edit rng, ["essential", "shortcut", "typing"]),
+    weight: [1, 1, 2, 2, 3, 1000, Int.max_value() - 1, Int.max_value()][rng.below(8)],
+    names: rng.sample(names, min([1, 2, 3, 3, 3, 4, 4, 5, 6, 8][rng.below(10)], names.size)),
+  }
+}
+
+// Lists some keys again: just as before, or in another order with a kind and weight of their own.
+fn draw_repeat(edit rng: random.Rng, listings: [Listing]) -> Listing {
+  earlier = listings[rng.below(listings.size)]
+  if rng.chance(0.6) { return earlier }
+  Listing { ..draw_listing(edit rng, earlier.names), names: earlier.names.reversed() }
+}
+
+// Mixes the groups, and keeps the order within each.
+fn interleave(edit rng: random.Rng, take groups: List<List<Text>>) -> List<Text> {
+  var turns = List<Size>()
+  for at, group in groups { turns.grow_by(group.size, at) }
+  rng.shuffle(edit turns)
+  turns.map(at => groups[at].remove(0))
+}
+
+fn draw_text(edit rng: random.Rng, lines: [Text]) -> Text {
+  spaced = lines.map(line => {
+    pick(edit rng, ["", "", " ", "\t"]) + line.replace(" ", pick(edit rng, [" ", "   ", "\t"]))
+  })
+
+  pick(edit rng, ["", "\u{feff}"])
+    + spaced.join(pick(edit rng, ["\n", "\r\n"]))
+    + pick(edit rng, ["", "\n"])
+}
