@@ -52,8 +52,8 @@ fn pick(edit rng: random.Rng, choices: [Str]) -> Text { choices[rng.below(choice
 
 // A grid has at least one key, and may have wires with none.
 fn draw_grid(edit rng: random.Rng) -> List<List<Text>> {
-  row_count = [1, 2, 3, 3, 4, 4][rng.below(6)]
-  column_count = [1, 2, 3, 4, 4, 5][rng.below(6)]
+  row_count = [1, 2, 2, 3, 3, 3, 4, 4][rng.below(8)]
+  column_count = [1, 2, 3, 3, 3, 4, 4, 5][rng.below(8)]
   size = row_count * column_count
   key_count = size - rng.below(size / 2 + 1)
   var cells = rng.sample(key_names.words().list(), key_count).map(name => copy name)

@@ -1,4 +1,6 @@
 import server/scenarios { CommandResult, run_command, start_command }
+import ./audit
+import ./drawn
 
 const small: Str = embed "../examples/small.txt"
 const small_report: Str = embed "../examples/small.out"
@@ -12,6 +14,37 @@ test "reports on a file or on standard input" with scenarios {
     expect run_command("small.txt") == CommandResult { stdout: small_report }
     expect run_command("", input: small) == CommandResult { stdout: small_report }
     expect run_command("-", input: small) == CommandResult { stdout: small_report }
+  })
+}
+
+fn check_drawn(seed: u64, max_swaps: Size?) -> Text {
+  given = drawn.description(seed)
+  options = max_swaps.map(limit => "--max-swaps {limit}") else ""
+  outcome = run_command(options, input: given.text)
+  expect outcome.exit_code == 0 and outcome.stderr == ""
+  audit.check_report(given, max_swaps, outcome.stdout)
+  outcome.stdout
+}
+
+type SwapLimit = Int where 0 <= it <= 3
+
+test "the report on a drawn description keeps every rule" (seed: u64, limit: SwapLimit?)
+    with scenarios {
+  with_tool(() => { _ = check_drawn(seed, limit) })
+}
+
+// The test above would pass on descriptions that were too easy to need these lines.
+test "drawn descriptions lead to every kind of line" with scenarios {
+  set_time_limit(120s)
+  with_tool(() => {
+    reports =
+      List.filled_by(150, seed => check_drawn(u64(seed), if seed % 5 == 0 { 1 } else { none }))
+    for start in [
+      "  phantom", "  masked", "  fixes", "  breaks", "  still troubled", "3. Swap", "No swaps",
+      "No single", "The search stopped", "Every listed",
+    ] {
+      expect reports.any(report => report.contains("\n{start}"))
+    }
   })
 }
 

@@ -1,0 +1,229 @@
+// Reads a report as a firmware developer would: traces each path on the grid, and makes each swap
+// by hand. It takes the choice of paths and swaps from the report, checks them against the rules,
+// and expects every other word. It uses none of the program's logic.
+import ./drawn { Description, Listing }
+import ./matrix { Crossing }
+import ./model
+
+type Grid { rows: List<List<Text>> }
+
+fn Grid.keys(self) -> List<Crossing> {
+  var keys = List<Crossing>()
+  for row, names in @rows {
+    for column, name in names {
+      if name != "--" { keys.push(Crossing { row, column }) }
+    }
+  }
+
+  keys
+}
+
+fn Grid.name_at(self, key: Crossing) -> Text { @rows[key.row][key.column] }
+
+fn Grid.place_of(self, name: Str) -> Crossing {
+  @keys().first_where(key => @name_at(key) == name) else panic("{name} isn't a key")
+}
+
+fn Grid.held(self, listing: Listing) -> List<Crossing> {
+  listing.names.map(name => @place_of(name))
+}
+
+fn Grid.troubles(self, listing: Listing) -> Bool { model.is_ambiguous(@keys(), @held(listing)) }
+
+// Essential listings come first, then the heaviest, and then the first that was listed.
+fn Grid.troubled(self, listings: [Listing]) -> List<Listing> {
+  var ordered = List<Listing>()
+  for listing in listings.filter(listing => @troubles(listing)) {
+    ordered.insert(ordered.count(earlier => rank(earlier) >= rank(listing)), listing)
+  }
+
+  ordered
+}
+
+fn rank(listing: Listing) -> (Bool, Int) { (listing.kind == "essential", listing.weight) }
+
+fn essential_count(listings: [Listing]) -> Int { listings.count(each => each.kind == "essential") }
+
+fn weight(listings: [Listing]) -> i128 { listings.sum(each => i128(each.weight)) }
+
+fn title(listing: Listing) -> Text {
+  "{listing.names.join("+")} ({listing.kind}, weight {listing.weight.with_commas()})"
+}
+
+fn summary(troubled: [Listing], listings: [Listing]) -> Text {
+  share = "{troubled.size} of {listings.size.with_noun("listed combination")}"
+  if troubled.is_empty() { return share }
+
+  weights = [troubled, listings].map(some_listings => weight(some_listings).text().with_commas())
+  "{share} ({essential_count(troubled)} essential), weight {weights[0]} of {weights[1]}"
+}
+
+// The lines of the report that are yet to be read.
+type Reader { lines: List<Text> }
+
+fn Reader.next(edit self) -> Text {
+  expect not @lines.is_empty()
+  @lines.remove(0)
+}
+
+fn Reader.expect_lines(edit self, lines: [Text]) {
+  for line in lines { expect @next() == line }
+}
+
+fn Reader.expect_words(edit self, words: [Text]) {
+  expect @next().words().map(word => copy word) == words
+}
+
+fn Reader.expect_titles(edit self, label: Str, listings: [Listing]) {
+  @expect_lines(listings.map(listing => "  {label} {title(listing)}"))
+}
+
+pub fn check_report(given: Description, max_swaps: Size?, report: Str) {
+  var reader = Reader { lines: report.split('\n').map(line => copy line) }
+  grid = Grid { rows: given.grid }
+  reader.check_counts(grid)
+  reader.check_troubles(grid, given.listings)
+  reader.check_suggestions(given, max_swaps)
+  expect reader.lines == [""]
+}
+
+fn Reader.check_counts(edit self, grid: Grid) {
+  keys = grid.keys()
+  wires = "{grid.rows.size.with_noun("row")} and {grid.rows[0].size.with_noun("column")}"
+  @expect_lines(["{keys.size.with_noun("key")} on {wires}", ""])
+  @expect_words(["Keys", "held", "Combinations", "Clean", "Ambiguous"])
+  all = model.subsets(keys, 5)
+  for size in 1..=5 {
+    combinations = all.filter(held => held.size == size)
+    ambiguous = combinations.count(held => model.is_ambiguous(keys, held))
+    numbers = [size, combinations.size, combinations.size - ambiguous, ambiguous]
+    @expect_words(numbers.map(number => number.with_commas()))
+  }
+
+  @expect_lines([""])
+}
+
+fn Reader.check_troubles(edit self, grid: Grid, listings: [Listing]) {
+  troubled = grid.troubled(listings)
+  @expect_lines(["Troubled: {summary(troubled, listings)}", ""])
+  for listing in troubled {
+    @expect_lines([title(listing)])
+    held = grid.held(listing)
+    for key in grid.keys() {
+      others = held.filter(other => other != key)
+      if model.scan([key], others).is_empty() { continue }
+      effect = if listing.names.has(grid.name_at(key)) { "masked" } else { "phantom" }
+      (heading, path) = @next().cut_text(": ")
+      expect heading == "  {effect} {grid.name_at(key)}"
+      check_path(grid, others, key, path else "")
+    }
+
+    @expect_lines([""])
+  }
+}
+
+// A path such as "row 1 -[B]- column 2" has to lead around `key`, through the fewest of `others`.
+fn check_path(grid: Grid, others: [Crossing], key: Crossing, path: Str) {
+  words = path.split(' ').list()
+  expect words.size % 3 == 2
+  wires = words.chunks(3).map(step => "{step[0]} {step[1]}")
+  expect wires[0] == "row {key.row}" and wires[wires.size - 1] == "column {key.column}"
+  for at in 1..wires.size {
+    expect others.any(through => {
+      words[3 * at - 1] == "-[{grid.name_at(through)}]-"
+        and wires[at - 1..at + 1].sorted() == ["column {through.column}", "row {through.row}"]
+    })
+  }
+
+  hop_count = wires.size - 1
+  expect model.subsets(others, hop_count - 1).all(fewer => model.scan([key], fewer).is_empty())
+}
+
+fn Reader.check_suggestions(edit self, given: Description, max_swaps: Size?) {
+  var grid = Grid { rows: given.grid }, swap_count = 0
+  if grid.troubled(given.listings).is_empty() { return @expect_lines(["No swaps are needed."]) }
+
+  if @lines[0].starts_with("Make") {
+    @expect_lines(["Make these swaps in order. You can stop after any of them.", ""])
+    while swap_count == 0 or @lines[0] != "The grid after these swaps:" {
+      swap_count += 1
+      grid = @check_swap(given, grid, swap_count)
+    }
+
+    @expect_lines(["The grid after these swaps:", ""])
+    for names in grid.rows { @expect_words(["row"] + names) }
+    @expect_lines([""])
+  }
+
+  if max_swaps is some(limit) { expect swap_count <= limit }
+  left = grid.troubled(given.listings)
+  if left.is_empty() {
+    @expect_lines(["Every listed combination is now clean."])
+  } else if swap_count == max_swaps {
+    @expect_lines(["The search stopped at --max-swaps."])
+  } else {
+    @expect_lines(["No single allowed swap improves on that."])
+    expect gains(given, grid).all(gain => gain <= (0, 0))
+  }
+
+  @expect_titles("still troubled:", left)
+}
+
+// Returns the grid after the swap.
+fn Reader.check_swap(edit self, given: Description, before: Grid, number: Int) -> Grid {
+  line = @next()
+  words = line.words().list()
+  expect words.size == 13
+  (first, second) = (words[2], words[8])
+  expect line == "{number}. Swap {before.placed(first)} with {before.placed(second)}"
+
+  after = before.swapped(first, second)
+  was_troubled = before.troubled(given.listings)
+  troubled = after.troubled(given.listings)
+  broken = troubled.filter(listing => not before.troubles(listing))
+  expect not given.pins.has(first) and not given.pins.has(second)
+  expect essential_count(broken) == 0
+  expect gain(was_troubled, troubled) > (0, 0)
+  expect gain(was_troubled, troubled) == gains(given, before).max()
+
+  @expect_titles("fixes", was_troubled.filter(listing => not after.troubles(listing)))
+  @expect_titles("breaks", broken)
+  @expect_lines(["  now troubled: {summary(troubled, given.listings)}", ""])
+  after
+}
+
+fn Grid.placed(self, name: Str) -> Text {
+  "{name} (row {@place_of(name).row}, column {@place_of(name).column})"
+}
+
+fn Grid.swapped(self, first: Str, second: Str) -> Grid {
+  var rows = @rows
+  (a, b) = (@place_of(first), @place_of(second))
+  rows[a.row][a.column] = second
+  rows[b.row][b.column] = first
+  Grid { rows }
+}
+
+fn gain(was_troubled: [Listing], troubled: [Listing]) -> (Int, i128) {
+  (
+    essential_count(was_troubled) - essential_count(troubled),
+    weight(was_troubled) - weight(troubled),
+  )
+}
+
+// The gain of each swap that moves no pinned key and breaks no essential shortcut.
+fn gains(given: Description, grid: Grid) -> List<(Int, i128)> {
+  was_troubled = grid.troubled(given.listings)
+  movable = grid.keys().map(key => grid.name_at(key)).filter(name => not given.pins.has(name))
+  var found = List<(Int, i128)>()
+  for at, first in movable {
+    for second in movable[..at] {
+      troubled = grid.swapped(first, second).troubled(given.listings)
+      if troubled.all(listing => listing.kind != "essential" or was_troubled.has(listing)) {
+        found.push(gain(was_troubled, troubled))
+      }
+    }
+  }
+
+  found
+}
