@@ -52,6 +52,14 @@ pub fn Layout.troubles(self, keyboard: Keyboard, combination: Combination) -> Bo
   is_ambiguous(keyboard.matrix, @held(combination))
 }
 
+pub spec fn matters_more(a: Combination, b: Combination) -> Bool {
+  if (a.kind is :essential) == (b.kind is :essential) {
+    a.weight > b.weight
+  } else {
+    a.kind is :essential
+  }
+}
+
 // Returns the ambiguous combinations, with the essential ones first and then the heaviest.
 pub fn Layout.troubled(self, keyboard: Keyboard) -> List<Combination> {
   proved require @fits(keyboard)
@@ -59,6 +67,11 @@ pub fn Layout.troubled(self, keyboard: Keyboard) -> List<Combination> {
   claim every listed in keyboard.combinations {
     result.has(listed) == not @keeps_clean(keyboard, listed)
   }
+
+  // A repeated listing counts each time, and those that tie stay in the order they were listed.
+  spec ambiguous = keyboard.combinations.filter(listed => not @keeps_clean(keyboard, listed))
+  claim is_permutation(result, ambiguous)
+  claim result.sorted(matters_more), keeps_ties(result, ambiguous, matters_more)
 
   keyboard.combinations
     .filter(combination => @troubles(keyboard, combination))
