@@ -1,6 +1,8 @@
 // Explains an ambiguous combination by the paths that current takes around its bypassed keys.
+part proofs/bypass
+
 import ./ambiguity { is_bypassed }
-import ./matrix { Crossing, Matrix, Wire }
+import ./matrix { Crossing, Matrix, Wire, connects }
 import ./nets { Nets }
 
 // Current passes through a held key to its other wire.
@@ -20,6 +22,13 @@ pub spec fn is_path(held: [Crossing], from: Wire, path: [Hop], to: Wire) -> Bool
     and every at, hop in path { held.has(hop.through) and hop.starts_at(wires[at]) }
 }
 
+// Whether every path between the two wires passes through at least `hop_count` keys.
+pub spec fn are_apart(held: [Crossing], from: Wire, to: Wire, hop_count: Int) -> Bool {
+  every path: List<Hop> {
+    if is_path(held, from, path, to) { path.size >= hop_count }
+  }
+}
+
 // Returns the phantom and masked keys, in the matrix's order.
 pub fn find_all(matrix: Matrix, held: [Crossing]) -> List<Bypass> {
   proved require matrix.has_all(held)
@@ -30,7 +39,8 @@ pub fn find_all(matrix: Matrix, held: [Crossing]) -> List<Bypass> {
     is_bypassed(held, key) == result.any(found => found.key == key)
   }
 
-  claim every found in result { found.is_traceable(held) }
+  claim every found in result { found.is_traceable(held) and found.is_shortest(held) }
+  claim never panics
 
   var bypasses = List<Bypass>()
   for at, key in matrix.keys {
@@ -38,14 +48,14 @@ pub fn find_all(matrix: Matrix, held: [Crossing]) -> List<Bypass> {
       matrix.keys.has(found.key) and is_bypassed(held, found.key) and found.is_traceable(held)
     }
 
+    invariant every found in bypasses { found.is_shortest(held) }
     invariant every done in matrix.keys[..at] {
       if is_bypassed(held, done) { bypasses.any(found => found.key == done) }
     }
 
     others = held.filter(other => other != key)
     if not Nets(matrix, others).reads_pressed(key) { continue }
-    path = shortest_path(others, :row(key.row), :column(key.column))
-      else panic("two wires of one net have a path between them")
+    path = shortest_path(others, :row(key.row), :column(key.column)) else never
     bypasses.push(Bypass { key, path })
   }
 
@@ -54,6 +64,10 @@ pub fn find_all(matrix: Matrix, held: [Crossing]) -> List<Bypass> {
 
 pub spec fn Bypass.is_traceable(self, held: [Crossing]) -> Bool {
   is_path(ambiguity.released(held, @key), :row(@key.row), @path, :column(@key.column))
+}
+
+pub spec fn Bypass.is_shortest(self, held: [Crossing]) -> Bool {
+  are_apart(ambiguity.released(held, @key), :row(@key.row), :column(@key.column), @path.size)
 }
 
 fn other_wire(key: Crossing, wire: Wire) -> Wire? {
@@ -65,21 +79,37 @@ fn other_wire(key: Crossing, wire: Wire) -> Wire? {
 }
 
 fn shortest_path(held: [Crossing], from: Wire, to: Wire) -> List<Hop>? {
+  claim if connects(held, from, to) { result is not none }
   claim if result is some(path) { is_path(held, from, path, to) }
+  claim if result is some(path) { are_apart(held, from, to, path.size) }
 
   var queue = Deque<(Wire, List<Hop>)>(), seen = Set.of([from])
+  spec var explored: [Wire] = []
   queue.push_back((from, []))
   while queue.pop_front() is some((wire, path)) {
-    invariant every (end, hops) in queue { is_path(held, from, hops, end) }
+    invariant has_shortest_paths(queue.items(), held, from), seen.has(from)
+    invariant is_explored_or_queued(seen, explored, queue.items()), not explored.has(to)
+    invariant every done in explored { has_neighbors(seen, held, done) }
 
     if wire == to { return path }
-    for key in held {
+    proof unseen_are_farther(held, from, seen, path.size)
+    for at, key in held {
+      invariant has_shortest_paths(queue.items(), held, from), seen.has(from)
+      invariant every (_, hops) in queue { path.size <= hops.size <= path.size + 1 }
+      invariant every far: Wire { seen.has(far) or are_apart(held, from, far, path.size + 1) }
+      invariant is_explored_or_queued(seen, explored + [wire], queue.items())
+      invariant every done in explored { has_neighbors(seen, held, done) }
+      invariant has_neighbors(seen, held[..at], wire)
+
       next = other_wire(key, wire) else continue
       if seen.add(next) {
         queue.push_back((next, path + [Hop { through: key, to: next }]))
       }
     }
+
+    spec explored += [wire]
   }
 
+  proof nothing_leads_out(held, seen)
   none
 }
