@@ -13,7 +13,7 @@ pub type Keyboard {
   pub readonly pinned: Set<KeyId> = Set(),
   pub readonly combinations: List<Combination> = [],
 }
-  claim @names.size == @matrix.keys.size
+  claim @names.size == @matrix.keys.size, are_distinct(@names)
   claim every combination in @combinations { combination.is_among(@names.size) }
 
 pub spec fn Combination.is_among(self, key_count: Int) -> Bool {
@@ -25,6 +25,8 @@ pub fn Keyboard.new(row_count: Size, column_count: Size) -> Keyboard {
 }
 
 pub fn Keyboard.add_key(edit self, name: Str, crossing: Crossing) {
+  proved require @find(name) is none
+
   // allow(slow-guard): one pass over the keys is nothing beside counting their combinations.
   @matrix.add_key(crossing)
   @names.push(name)
@@ -32,7 +34,7 @@ pub fn Keyboard.add_key(edit self, name: Str, crossing: Crossing) {
 
 pub fn Keyboard.find(self, name: Str) -> KeyId? { @names.find_where(each => each == name) }
 
-pub fn Keyboard.pin(edit self, key: KeyId) { @pinned.add(key) }
+pub fn Keyboard.pin(edit self, keys: [KeyId]) { @pinned.extend(keys) }
 
 pub fn Keyboard.add_combination(edit self, take combination: Combination) {
   proved require combination.is_among(@names.size)

@@ -1,4 +1,10 @@
 // Reads a keyboard's description. README.md gives the format.
+part proofs/parser
+
+import ./description {
+  begins_with, is_statement, lines_of, lists_combination, gives_combination, gives_combinations,
+  gives_grid, gives_pins, statements_of,
+}
 import ./keyboard { Combination, KeyId, Keyboard, Kind, Weight }
 import ./matrix { Crossing, are_distinct }
 
@@ -48,12 +54,25 @@ fn Statement.mistake(self, take problem: Problem) -> Mistake {
 }
 
 pub fn parse(input: [u8]) -> Keyboard {
+  claim if succeeds { description.describes(statements_of(input), result) }
+
   statements = split_statements(input)
   var keyboard = parse_grid(statements.filter(statement => statement.keyword is :row))
-  for statement in statements {
+  spec lines = statements_of(input)
+  spec grid = keyboard
+  proof rows_are_spelled(statements)
+  prove gives_grid(lines.filter(line => begins_with(line, "row")), grid)
+  for at, statement in statements {
+    invariant keyboard.names == grid.names, keyboard.matrix == grid.matrix
+    invariant gives_pins(lines[..at], keyboard)
+    invariant gives_combinations(lines[..at].filter(line => lists_combination(line)), keyboard)
+
+    prove lines[at] == statement.line()
+    prove lines[..at + 1] == lines[..at] + [statement.line()]
+    proof keyword_is_spelled(statement)
     match statement.keyword {
       :row => {}
-      :pin => for key in parse_keys(keyboard, statement, statement.words) { keyboard.pin(key) }
+      :pin => keyboard.pin(parse_keys(keyboard, statement, statement.words))
       :combination(kind) => keyboard.add_combination(parse_combination(keyboard, statement, kind))
     }
   }
@@ -62,9 +81,15 @@ pub fn parse(input: [u8]) -> Keyboard {
 }
 
 fn split_statements(input: [u8]) -> List<Statement> {
+  claim if succeeds { spelled(result) == statements_of(input) }
+
   without_byte_order_mark = input.strip_prefix("\u{feff}") else input
   var statements = List<Statement>()
   for index, bytes in without_byte_order_mark.split('\n').list() {
+    invariant spelled(statements) == lines_of(input)[..index].filter(line => is_statement(line))
+
+    prove lines_of(input)[index] == bytes.word_list()
+    prove lines_of(input)[..index + 1] == lines_of(input)[..index] + [bytes.word_list()]
     line_number = index + 1
     line = bytes.utf8() else fail Mistake { line_number, problem: :not_utf8 }
     words = line.words().list()
@@ -76,6 +101,7 @@ fn split_statements(input: [u8]) -> List<Statement> {
 
     keyword = parse_keyword(first)
       else fail Mistake { line_number, problem: :unknown_keyword(first) }
+    prove Statement { line_number, keyword, words: copy words[1..] }.line() == bytes.word_list()
     statements.push(Statement { line_number, keyword, words: copy words[1..] })
   }
 
@@ -83,6 +109,8 @@ fn split_statements(input: [u8]) -> List<Statement> {
 }
 
 fn parse_keyword(word: Str) -> Keyword? {
+  claim if result is some(keyword) { keyword.word() == word }
+
   match word {
     "row" => :row
     "pin" => :pin
@@ -91,15 +119,23 @@ fn parse_keyword(word: Str) -> Keyword? {
 }
 
 fn parse_grid(rows: [Statement]) -> Keyboard {
+  claim if succeeds { gives_grid(spelled(rows), result) }
+  claim if succeeds { result.pinned.is_empty() and result.combinations.is_empty() }
+
   first = rows.first() else fail Mistake { line_number: none, problem: :empty_grid }
   column_count = first.words.size
   var keyboard = Keyboard(rows.size, column_count)
   for row, statement in rows {
+    invariant every done in rows[..row] { done.words.size == column_count }
+    invariant has_keys_before(rows, keyboard, row, 0)
+
     if statement.words.size != column_count {
       fail statement.mistake(:uneven_row(statement.words.size, column_count))
     }
 
     for column, name in statement.words {
+      invariant has_keys_before(rows, keyboard, row, column)
+
       if name == empty_crossing { continue }
       if keyboard.find(name) is not none { fail statement.mistake(:placed_twice(name)) }
       keyboard.add_key(name, Crossing { row, column })
@@ -112,6 +148,9 @@ fn parse_grid(rows: [Statement]) -> Keyboard {
 
 fn parse_combination(keyboard: Keyboard, statement: Statement, kind: Kind) -> Combination {
   claim if succeeds { result.is_among(keyboard.names.size) }
+  claim if succeeds and statement.keyword == :combination(kind) {
+    gives_combination(statement.line(), keyboard.names, result)
+  }
 
   number = statement.words.first()?.to_int() else fail statement.mistake(:bad_weight)
   weight = Weight.of(number) else fail statement.mistake(:bad_weight)
@@ -121,6 +160,10 @@ fn parse_combination(keyboard: Keyboard, statement: Statement, kind: Kind) -> Co
 fn parse_keys(keyboard: Keyboard, statement: Statement, names: [Str]) -> List<KeyId> {
   claim if succeeds {
     are_distinct(result) and every key in result { key < keyboard.names.size }
+  }
+
+  claim if succeeds {
+    result.size == names.size and every at, key in result { keyboard.names[key] == names[at] }
   }
 
   if names.is_empty() { fail statement.mistake(:no_keys) }
