@@ -57,10 +57,43 @@ pub spec fn has_no_good_swap(keyboard: Keyboard, layout: Layout) -> Bool {
   every swap: Swap { not swap.is_good_after(keyboard, layout) }
 }
 
+pub spec fn Swap.moved_weight(self, listed: [Combination]) -> Int {
+  listed.sum(each => if each.keys.has(@first) or each.keys.has(@second) { each.weight } else { 0 })
+}
+
+// Its keys, in the order of the given grid.
+pub spec fn Swap.pair(self) -> (Int, Int) { (min(@first, @second), max(@first, @second)) }
+
+pub spec fn Swap.merit(self, keyboard: Keyboard) -> (Int, Int, Int) {
+  listed = keyboard.combinations
+  (
+    clean_essentials(keyboard, @layout, listed),
+    clean_weight(keyboard, @layout, listed),
+    -@moved_weight(listed),
+  )
+}
+
+pub spec fn Swap.is_no_worse_than(self, keyboard: Keyboard, other: Swap) -> Bool {
+  @merit(keyboard) > other.merit(keyboard)
+    or (@merit(keyboard) == other.merit(keyboard) and @pair() <= other.pair())
+}
+
+pub spec fn Swap.is_best_after(self, keyboard: Keyboard, before: Layout) -> Bool {
+  every other: Swap {
+    if other.is_good_after(keyboard, before) { @is_no_worse_than(keyboard, other) }
+  }
+}
+
 // Returns swaps to make in order, starting from `start`.
 pub fn suggest(keyboard: Keyboard, start: Layout, max_swaps: Size?) -> List<Swap> {
   proved require start.fits(keyboard)
   claim is_good_sequence(keyboard, start, result)
+  claim every at, swap in result {
+    swap.is_best_after(keyboard, layout_before(start, result, at))
+  }
+
+  claim terminates
+  claim if max_swaps is some(limit) { result.size <= limit }
   claim result.size == max_swaps
     or has_no_good_swap(keyboard, layout_before(start, result, result.size))
 
@@ -69,9 +102,16 @@ pub fn suggest(keyboard: Keyboard, start: Layout, max_swaps: Size?) -> List<Swap
     keeps_pins(keyboard, start, swap.layout) and keeps_essentials(keyboard, start, swap.layout)
   }
 
+  // Nor has one that an earlier swap fixed.
+  claim every at, swap in result {
+    every earlier in result[..at] { keeps_essentials(keyboard, earlier.layout, swap.layout) }
+  }
+
   var swaps = List<Swap>(), layout = start
   while swaps.size != max_swaps {
     invariant layout == layout_before(start, swaps, swaps.size), layout.fits(keyboard)
+    invariant every earlier in swaps { keeps_essentials(keyboard, earlier.layout, layout) }
+    decreases (essentials_to_gain(keyboard, layout), weight_to_gain(keyboard, layout))
 
     swap = best_swap(keyboard, layout) else break
     layout = swap.layout
@@ -94,21 +134,20 @@ pub spec fn is_good_sequence(keyboard: Keyboard, start: Layout, swaps: [Swap]) -
 fn best_swap(keyboard: Keyboard, before: Layout) -> Swap? {
   proved require before.fits(keyboard)
   claim if result is some(swap) { swap.is_good_after(keyboard, before) }
+  claim if result is some(swap) { swap.is_best_after(keyboard, before) }
   claim if result is none { has_no_good_swap(keyboard, before) }
 
   was_troubled = keyboard.combinations.map(listed => before.troubles(keyboard, listed))
   var best: Swap? = none, best_gain = Gain {}
   for first in 0..keyboard.names.size {
-    invariant best_gain >= Gain {}, (best is none) == (best_gain == Gain {})
-    invariant if best is none { is_ruled_out_until(keyboard, before, first, first) }
+    invariant is_best_until(keyboard, before, best, best_gain, (first, first))
 
     for second in first + 1..keyboard.names.size {
-      invariant if best is some(found) { found.is_good_after(keyboard, before) }
-      invariant if best is none { is_ruled_out_until(keyboard, before, first, second) }
+      invariant is_best_until(keyboard, before, best, best_gain, (first, second))
 
       if keyboard.pinned.has(first) or keyboard.pinned.has(second) { continue }
       swap = Swap { first, second, layout: before.swapped(first, second) }
-      proof one_more_is_ruled_out(keyboard, before, swap)
+      proof reversed_swap_is_alike(keyboard, before, swap)
       gain = gain_of(keyboard, swap, proof_only(before), was_troubled) else continue
       if gain > best_gain {
         best = swap
@@ -131,9 +170,7 @@ fn gain_of(
   proved require was_troubled
     == keyboard.combinations.map(listed => not before.keeps_clean(keyboard, listed))
   claim (result is not none) == keeps_essentials(keyboard, before, swap.layout)
-  claim if result is some(gain) {
-    gain.is_between(keyboard, before, swap.layout, keyboard.combinations)
-  }
+  claim if result is some(gain) { gain.measures(keyboard, before, swap, keyboard.combinations) }
 
   var gain = Gain {}
   for at, listed in keyboard.combinations {
