@@ -7,6 +7,7 @@ import ./layout { Layout }
 import ./matrix { Crossing, Matrix, Wire }
 import ./parser
 import ./swaps
+import ./wording
 
 pub fn counts(matrix: Matrix) -> Text {
   var rows: List<List<Text>> = [["Keys held", "Combinations", "Clean", "Ambiguous"]]
@@ -21,18 +22,28 @@ pub fn counts(matrix: Matrix) -> Text {
 }
 
 pub fn troubles(keyboard: Keyboard) -> Text {
+  spec given = Layout(keyboard)
+  spec listed = given.troubled(keyboard)
+  claim result
+    == "Troubled: {summary(keyboard, listed)}\n"
+      + listed.map(each => explanation(keyboard, given, each)).join("")
+
   layout = Layout(keyboard)
   troubled = layout.troubled(keyboard)
-  var text = "Troubled: {summary(keyboard, troubled)}\n"
-  for combination in troubled {
-    text.add("\n{title(keyboard, combination)}\n")
-    held = layout.held(combination)
-    for found in bypass.find_all(keyboard.matrix, held) {
-      effect = if held.has(found.key) { "masked" } else { "phantom" }
-      text.add(
-        "  {effect} {name_at(keyboard, layout, found.key)}: {path(keyboard, layout, found)}\n"
-      )
-    }
+  explanations = troubled.map(combination => explanation(keyboard, layout, combination))
+  "Troubled: {summary(keyboard, troubled)}\n" + explanations.join("")
+}
+
+fn explanation(keyboard: Keyboard, layout: Layout, combination: Combination) -> Text {
+  proved require layout.fits(keyboard), combination.is_among(keyboard.names.size)
+  spec bypasses = bypass.find_all(keyboard.matrix, layout.held(combination))
+  claim result == wording.explanation(keyboard, layout, combination, bypasses)
+
+  var text = "\n{title(keyboard, combination)}\n"
+  held = layout.held(combination)
+  for found in bypass.find_all(keyboard.matrix, held) {
+    effect = if held.has(found.key) { "masked" } else { "phantom" }
+    text.add("  {effect} {name_at(keyboard, layout, found.key)}: {path(keyboard, layout, found)}\n")
   }
 
   text
@@ -96,6 +107,8 @@ fn placed(keyboard: Keyboard, layout: Layout, key: KeyId) -> Text {
 }
 
 fn summary(keyboard: Keyboard, troubled: [Combination]) -> Text {
+  claim result == wording.summary(keyboard, troubled)
+
   listed = keyboard.combinations.size.with_noun("listed combination")
   if troubled.is_empty() { return "0 of {listed}" }
 
@@ -105,10 +118,14 @@ fn summary(keyboard: Keyboard, troubled: [Combination]) -> Text {
 }
 
 fn total_weight(combinations: [Combination]) -> Text {
+  claim result == wording.total_weight(combinations)
+
   combinations.sum(combination => i128(combination.weight)).text().with_commas()
 }
 
 fn title(keyboard: Keyboard, combination: Combination) -> Text {
+  claim result == wording.title(keyboard, combination)
+
   names = combination.keys.map(key => keyboard.names[key]).join("+")
   "{names} ({combination.kind.name}, weight {combination.weight.with_commas()})"
 }
@@ -118,6 +135,8 @@ fn titles(keyboard: Keyboard, label: Str, combinations: [Combination]) -> Text {
 }
 
 fn path(keyboard: Keyboard, layout: Layout, found: Bypass) -> Text {
+  claim result == wording.path(keyboard, layout, found)
+
   var text = wire_name(:row(found.key.row))
   for hop in found.path {
     text.add(" -[{name_at(keyboard, layout, hop.through)}]- {wire_name(hop.to)}")
@@ -134,5 +153,7 @@ fn wire_name(wire: Wire) -> Text {
 }
 
 fn name_at(keyboard: Keyboard, layout: Layout, crossing: Crossing) -> Text {
+  claim result == wording.name_at(keyboard, layout, crossing)
+
   keyboard.names[layout.key_at(crossing) else panic("a bypass only names crossings with keys")]
 }
