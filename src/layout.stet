@@ -60,6 +60,18 @@ pub spec fn matters_more(a: Combination, b: Combination) -> Bool {
   }
 }
 
+pub spec fn ranked(listed: [Combination]) -> [Combination] {
+  opaque
+
+  claim result.sorted(matters_more), keeps_ties(result, listed, matters_more)
+
+  listed.sorted_by(each => (each.kind is not :essential, -each.weight))
+}
+
+pub spec fn Layout.ranked_troubles(self, keyboard: Keyboard) -> [Combination] {
+  ranked(keyboard.combinations.filter(listed => not @keeps_clean(keyboard, listed)))
+}
+
 // Returns the ambiguous combinations, with the essential ones first and then the heaviest.
 pub fn Layout.troubled(self, keyboard: Keyboard) -> List<Combination> {
   proved require @fits(keyboard)
@@ -72,6 +84,9 @@ pub fn Layout.troubled(self, keyboard: Keyboard) -> List<Combination> {
   spec ambiguous = keyboard.combinations.filter(listed => not @keeps_clean(keyboard, listed))
   claim is_permutation(result, ambiguous)
   claim result.sorted(matters_more), keeps_ties(result, ambiguous, matters_more)
+  claim result == @ranked_troubles(keyboard) by {
+    stable_sorts_agree(result, ranked(ambiguous), ambiguous, matters_more)
+  }
 
   keyboard.combinations
     .filter(combination => @troubles(keyboard, combination))

@@ -6,7 +6,7 @@ import ./keyboard { Combination, KeyId, Keyboard }
 import ./layout { Layout }
 import ./matrix { Crossing, Matrix, Wire }
 import ./parser
-import ./swaps
+import ./swaps { Swap }
 import ./wording
 
 pub fn counts(matrix: Matrix) -> Text {
@@ -50,34 +50,72 @@ fn explanation(keyboard: Keyboard, layout: Layout, combination: Combination) -> 
 }
 
 pub fn suggestions(keyboard: Keyboard, max_swaps: Size?) -> Text {
-  var layout = Layout(keyboard), troubled = layout.troubled(keyboard)
-  if troubled.is_empty() { return "No swaps are needed.\n" }
-
-  plan = swaps.suggest(keyboard, layout, max_swaps)
-  var text = ""
-  if not plan.is_empty() {
-    text.add("Make these swaps in order. You can stop after any of them.\n\n")
+  spec given = Layout(keyboard)
+  claim if wording.is_all_clean(keyboard, given) {
+    result == "No swaps are needed.\n"
+  } else {
+    suggested = swaps.suggest(keyboard, given, max_swaps)
+    last = swaps.layout_before(given, suggested, suggested.size)
+    result
+      == instructions(keyboard, given, suggested)
+        + conclusion(keyboard, last, suggested.size == max_swaps)
   }
 
-  for at, swap in plan {
-    now_troubled = swap.layout.troubled(keyboard)
-    text.add("{at + 1}. Swap {placed(keyboard, layout, swap.first)}")
-    text.add(" with {placed(keyboard, layout, swap.second)}\n")
-    text.add(titles(keyboard, "fixes", troubled.filter(listed => not now_troubled.has(listed))))
-    text.add(titles(keyboard, "breaks", now_troubled.filter(listed => not troubled.has(listed))))
-    text.add("  now troubled: {summary(keyboard, now_troubled)}\n\n")
-    layout = swap.layout
-    troubled = now_troubled
-  }
+  start = Layout(keyboard)
+  if start.troubled(keyboard).is_empty() { return "No swaps are needed.\n" }
 
-  if not plan.is_empty() {
-    text.add("The grid after these swaps:\n\n{grid(keyboard, layout)}\n")
-  }
-
-  text + conclusion(keyboard, troubled, is_at_limit: plan.size == max_swaps)
+  plan = swaps.suggest(keyboard, start, max_swaps)
+  end = plan.last()?.layout else start
+  instructions(keyboard, start, plan)
+    + conclusion(keyboard, end, is_at_limit: plan.size == max_swaps)
 }
 
-fn conclusion(keyboard: Keyboard, troubled: [Combination], is_at_limit: Bool) -> Text {
+fn instructions(keyboard: Keyboard, start: Layout, plan: [Swap]) -> Text {
+  proved require start.fits(keyboard), swaps.is_good_sequence(keyboard, start, plan)
+  claim if plan.last() is some(last) {
+    result
+      == wording.steps(keyboard, start, plan)
+        + "The grid after these swaps:\n\n"
+        + grid(keyboard, last.layout)
+        + "\n"
+  } else {
+    result.is_empty()
+  }
+
+  if plan.is_empty() { return "" }
+
+  var text = "Make these swaps in order. You can stop after any of them.\n\n", layout = start
+  for at, swap in plan {
+    invariant layout == swaps.layout_before(start, plan, at), layout.fits(keyboard)
+    invariant text == wording.steps(keyboard, start, plan[..at])
+
+    text.add("{at + 1}. {step(keyboard, layout, swap)}")
+    layout = swap.layout
+  }
+
+  text + "The grid after these swaps:\n\n{grid(keyboard, layout)}\n"
+}
+
+fn step(keyboard: Keyboard, before: Layout, swap: Swap) -> Text {
+  proved require before.fits(keyboard), swap.is_good_after(keyboard, before)
+  claim result == wording.step(keyboard, before, swap)
+
+  troubled = swap.layout.troubled(keyboard)
+  fixed = before.troubled(keyboard).filter(listed => not swap.layout.troubles(keyboard, listed))
+  broken = troubled.filter(listed => not before.troubles(keyboard, listed))
+  prove fixed == wording.only_troubled_in(keyboard, before, swap.layout)
+  prove broken == wording.only_troubled_in(keyboard, swap.layout, before)
+  "Swap {placed(keyboard, before, swap.first)} with {placed(keyboard, before, swap.second)}\n"
+    + titles(keyboard, "fixes", fixed)
+    + titles(keyboard, "breaks", broken)
+    + "  now troubled: {summary(keyboard, troubled)}\n\n"
+}
+
+fn conclusion(keyboard: Keyboard, layout: Layout, is_at_limit: Bool) -> Text {
+  proved require layout.fits(keyboard), is_at_limit or swaps.has_no_good_swap(keyboard, layout)
+  claim result == wording.conclusion(keyboard, layout, is_at_limit)
+
+  troubled = layout.troubled(keyboard)
   if troubled.is_empty() { return "Every listed combination is now clean.\n" }
 
   reason = if is_at_limit {
@@ -102,6 +140,8 @@ fn grid(keyboard: Keyboard, layout: Layout) -> Text {
 }
 
 fn placed(keyboard: Keyboard, layout: Layout, key: KeyId) -> Text {
+  claim result == wording.placed(keyboard, layout, key)
+
   crossing = layout.crossings[key]
   "{keyboard.names[key]} (row {crossing.row}, column {crossing.column})"
 }
@@ -131,7 +171,11 @@ fn title(keyboard: Keyboard, combination: Combination) -> Text {
 }
 
 fn titles(keyboard: Keyboard, label: Str, combinations: [Combination]) -> Text {
-  combinations.map(combination => "  {label} {title(keyboard, combination)}\n").join("")
+  claim result == wording.titles(keyboard, label, combinations)
+
+  var text = ""
+  for combination in combinations { text.add("  {label} {title(keyboard, combination)}\n") }
+  text
 }
 
 fn path(keyboard: Keyboard, layout: Layout, found: Bypass) -> Text {

@@ -3,6 +3,7 @@ import ./bypass { Bypass }
 import ./keyboard { Combination, KeyId, Keyboard }
 import ./layout { Layout }
 import ./matrix { Crossing, Wire }
+import ./swaps { Swap }
 
 pub spec fn name(keyboard: Keyboard, key: Int) -> [u8] { keyboard.names.get(key) else "--" }
 
@@ -72,4 +73,67 @@ pub spec fn summary(keyboard: Keyboard, troubled: [Combination]) -> [u8] {
     + total_weight(troubled)
     + " of "
     + total_weight(listed)
+}
+
+pub spec fn titles(keyboard: Keyboard, label: [u8], listed: [Combination]) -> [u8] {
+  listed.flat_map(each => "  ".bytes + label + " " + title(keyboard, each) + "\n")
+}
+
+pub spec fn placed(keyboard: Keyboard, layout: Layout, key: KeyId) -> [u8] {
+  crossing = layout.crossings.get(key) else return ""
+  name(keyboard, key) + " (row {crossing.row}, column {crossing.column})"
+}
+
+// The combinations that are troubled in one layout and clean in the other.
+pub spec fn only_troubled_in(keyboard: Keyboard, layout: Layout, other: Layout) -> [Combination] {
+  layout.ranked_troubles(keyboard).filter(listed => other.keeps_clean(keyboard, listed))
+}
+
+// Every combination that a swap changes is on a "fixes" or a "breaks" line, once for each listing,
+// and no essential shortcut is ever on a "breaks" line.
+pub proof fn changes_are_told(keyboard: Keyboard, before: Layout, swap: Swap, listed: Combination) {
+  require swap.is_good_after(keyboard, before)
+
+  spec fixed = only_troubled_in(keyboard, before, swap.layout)
+  spec broken = only_troubled_in(keyboard, swap.layout, before)
+  spec listings = keyboard.combinations.count_of(listed)
+  spec was_clean = before.keeps_clean(keyboard, listed)
+  spec is_clean = swap.layout.keeps_clean(keyboard, listed)
+  claim fixed.count_of(listed) == if is_clean and not was_clean { listings } else { 0 }
+  claim broken.count_of(listed) == if was_clean and not is_clean { listings } else { 0 }
+  claim if listed.kind is :essential { not broken.has(listed) }
+}
+
+pub spec fn step(keyboard: Keyboard, before: Layout, swap: Swap) -> [u8] {
+  after = swap.layout
+  "Swap ".bytes
+    + placed(keyboard, before, swap.first)
+    + " with "
+    + placed(keyboard, before, swap.second)
+    + "\n"
+    + titles(keyboard, "fixes", only_troubled_in(keyboard, before, after))
+    + titles(keyboard, "breaks", only_troubled_in(keyboard, after, before))
+    + "  now troubled: "
+    + summary(keyboard, after.ranked_troubles(keyboard))
+    + "\n\n"
+}
+
+pub spec fn steps(keyboard: Keyboard, start: Layout, plan: [Swap]) -> [u8] {
+  last = plan.last() else return "Make these swaps in order. You can stop after any of them.\n\n"
+  earlier = plan[..plan.size - 1]
+  steps(keyboard, start, earlier)
+    + "{plan.size}. "
+    + step(keyboard, earlier.last()?.layout else start, last)
+}
+
+pub spec fn is_all_clean(keyboard: Keyboard, layout: Layout) -> Bool {
+  every listed in keyboard.combinations { layout.keeps_clean(keyboard, listed) }
+}
+
+pub spec fn conclusion(keyboard: Keyboard, layout: Layout, is_at_limit: Bool) -> [u8] {
+  if is_all_clean(keyboard, layout) { return "Every listed combination is now clean.\n" }
+
+  left = titles(keyboard, "still troubled:", layout.ranked_troubles(keyboard))
+  if is_at_limit { return "The search stopped at --max-swaps.\n".bytes + left }
+  "No single allowed swap improves on that.\n".bytes + left
 }
