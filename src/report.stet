@@ -10,15 +10,26 @@ import ./swaps { Swap }
 import ./wording
 
 pub fn counts(matrix: Matrix) -> Text {
+  wires = "{matrix.row_count.with_noun("row")} and {matrix.column_count.with_noun("column")}"
+  "{matrix.keys.size.with_noun("key")} on {wires}\n\n"
+    + unicode.format_table(count_cells(matrix), [:right; 4])
+}
+
+fn count_cells(matrix: Matrix) -> List<List<Text>> {
+  claim result.size == 6, result[0] == ["Keys held", "Combinations", "Clean", "Ambiguous"]
+  claim every size in 1..=5 { result[size] == wording.count_row(matrix, size) }
+
   var rows: List<List<Text>> = [["Keys held", "Combinations", "Clean", "Ambiguous"]]
   for size in 1..=census.max_size {
+    invariant rows.size == size, rows[0] == ["Keys held", "Combinations", "Clean", "Ambiguous"]
+    invariant every done in 1..size { rows[done] == wording.count_row(matrix, done) }
+
     tally = census.count(matrix, size)
     numbers = [size, tally.clean + tally.ambiguous, tally.clean, tally.ambiguous]
     rows.push(numbers.map(number => number.with_commas()))
   }
 
-  wires = "{matrix.row_count.with_noun("row")} and {matrix.column_count.with_noun("column")}"
-  "{matrix.keys.size.with_noun("key")} on {wires}\n\n" + unicode.format_table(rows, [:right; 4])
+  rows
 }
 
 pub fn troubles(keyboard: Keyboard) -> Text {
@@ -129,14 +140,37 @@ fn conclusion(keyboard: Keyboard, layout: Layout, is_at_limit: Bool) -> Text {
 
 // These lines can replace the rows of the description.
 fn grid(keyboard: Keyboard, layout: Layout) -> Text {
+  proved require layout.fits(keyboard)
+
+  unicode.format_table(grid_cells(keyboard, layout), [])
+}
+
+fn grid_cells(keyboard: Keyboard, layout: Layout) -> List<List<Text>> {
+  proved require layout.fits(keyboard)
+  claim wording.is_grid(keyboard, layout, result)
+
+  // No key is lost.
+  claim every key, crossing in layout.crossings {
+    result[crossing.row][crossing.column + 1] == keyboard.names[key]
+  }
+
   empty_row: List<Text> = List.filled(keyboard.matrix.column_count, parser.empty_crossing)
   var rows = List.filled(keyboard.matrix.row_count, empty_row)
   for key, crossing in layout.crossings {
+    invariant rows.size == keyboard.matrix.row_count,
+      every cells in rows { cells.size == keyboard.matrix.column_count }
+    invariant every row, cells in rows {
+      every column, cell in cells {
+        cell
+          == wording.name(keyboard, layout.crossings[..key].find(Crossing { row, column }) else -1)
+      }
+    }
+
     rows[crossing.row][crossing.column] = keyboard.names[key]
   }
 
   for edit cells in rows { cells.insert(0, "row") }
-  unicode.format_table(rows, [])
+  rows
 }
 
 fn placed(keyboard: Keyboard, layout: Layout, key: KeyId) -> Text {

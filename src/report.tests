@@ -60,3 +60,19 @@ test "says why there are no swaps" {
   expect suggestions(parse("{dilemma}\npin C"), none)
     == "No single allowed swap improves on that.\n{left}"
 }
+
+fn can_name_a_key(name: Str) -> Bool {
+  keyboard = parse("row {name}") catch _ { return false }
+  keyboard.names == [copy name]
+}
+
+// The library that lines up the grid drops or replaces some characters, which would rename a key.
+test "the new grid keeps each character up to U+FFFF that a name may have" {
+  var name = ""
+  for code in 0..=0xffff {
+    if Char.of(u32(code)) is some(c) and can_name_a_key("{c}") { name.push_char(c) }
+  }
+
+  expect name.char_count() > 60_000
+  expect suggestions(parse(dilemma.replace("F", name)), none).contains("\nrow  C  E  {name}\n")
+}

@@ -1,9 +1,16 @@
 // What the lines of the report have to say, for its claims. It shares no code with the report.
 import ./bypass { Bypass }
+import ./census
 import ./keyboard { Combination, KeyId, Keyboard }
 import ./layout { Layout }
-import ./matrix { Crossing, Wire }
+import ./matrix { Crossing, Matrix, Wire }
 import ./swaps { Swap }
+
+pub spec fn count_row(matrix: Matrix, size: Int) -> [List<u8>] {
+  all = census.binomial(matrix.keys.size, size)
+  clean = census.clean_count(matrix, [], 0, size)
+  [size, all, clean, all - clean].map(number => decimal_with_commas(number))
+}
 
 pub spec fn name(keyboard: Keyboard, key: Int) -> [u8] { keyboard.names.get(key) else "--" }
 
@@ -124,6 +131,16 @@ pub spec fn steps(keyboard: Keyboard, start: Layout, plan: [Swap]) -> [u8] {
   steps(keyboard, start, earlier)
     + "{plan.size}. "
     + step(keyboard, earlier.last()?.layout else start, last)
+}
+
+pub spec fn is_grid(keyboard: Keyboard, layout: Layout, rows: [List<Text>]) -> Bool {
+  rows.size == keyboard.matrix.row_count and every row, cells in rows {
+    cells.size == keyboard.matrix.column_count + 1
+      and cells[0] == "row"
+      and every column in 0..keyboard.matrix.column_count {
+        cells[column + 1] == name_at(keyboard, layout, Crossing { row, column })
+      }
+  }
 }
 
 pub spec fn is_all_clean(keyboard: Keyboard, layout: Layout) -> Bool {
