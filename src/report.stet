@@ -34,15 +34,26 @@ fn count_cells(matrix: Matrix) -> List<List<Text>> {
 
 pub fn troubles(keyboard: Keyboard) -> Text {
   spec given = Layout(keyboard)
-  spec listed = given.troubled(keyboard)
   claim result
-    == "Troubled: {summary(keyboard, listed)}\n"
-      + listed.map(each => explanation(keyboard, given, each)).join("")
+    == "Troubled: ".bytes
+      + wording.summary(keyboard, given.ranked_troubles(keyboard))
+      + "\n"
+      + explanations(keyboard, given, given.troubled(keyboard)).join("")
 
   layout = Layout(keyboard)
   troubled = layout.troubled(keyboard)
-  explanations = troubled.map(combination => explanation(keyboard, layout, combination))
-  "Troubled: {summary(keyboard, troubled)}\n" + explanations.join("")
+  "Troubled: {summary(keyboard, troubled)}\n" + explanations(keyboard, layout, troubled).join("")
+}
+
+fn explanations(keyboard: Keyboard, layout: Layout, troubled: [Combination]) -> List<Text> {
+  proved require layout.fits(keyboard),
+    every listed in troubled { listed.is_among(keyboard.names.size) }
+  claim result.size == troubled.size
+  claim every at, listed in troubled { result[at] == explanation(keyboard, layout, listed) }
+
+  var texts = List<Text>()
+  for listed in troubled { texts.push(explanation(keyboard, layout, listed)) }
+  texts
 }
 
 fn explanation(keyboard: Keyboard, layout: Layout, combination: Combination) -> Text {
