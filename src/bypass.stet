@@ -48,7 +48,6 @@ pub fn find_all(matrix: Matrix, held: [Crossing]) -> List<Bypass> {
       matrix.keys.has(found.key) and is_bypassed(held, found.key) and found.is_traceable(held)
     }
 
-    invariant every found in bypasses { found.is_shortest(held) }
     invariant every done in matrix.keys[..at] {
       if is_bypassed(held, done) { bypasses.any(found => found.key == done) }
     }

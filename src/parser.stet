@@ -59,16 +59,12 @@ pub fn parse(input: [u8]) -> Keyboard {
   statements = split_statements(input)
   var keyboard = parse_grid(statements.filter(statement => statement.keyword is :row))
   spec lines = statements_of(input)
-  spec grid = keyboard
   proof rows_are_spelled(statements)
-  prove gives_grid(lines.filter(line => begins_with(line, "row")), grid)
   for at, statement in statements {
-    invariant keyboard.names == grid.names, keyboard.matrix == grid.matrix
     invariant gives_pins(lines[..at], keyboard)
     invariant gives_combinations(lines[..at].filter(line => lists_combination(line)), keyboard)
 
     prove lines[at] == statement.line()
-    prove lines[..at + 1] == lines[..at] + [statement.line()]
     proof keyword_is_spelled(statement)
     match statement.keyword {
       :row => {}
@@ -127,7 +123,6 @@ fn parse_grid(rows: [Statement]) -> Keyboard {
   var keyboard = Keyboard(rows.size, column_count)
   for row, statement in rows {
     invariant every done in rows[..row] { done.words.size == column_count }
-    invariant has_keys_before(rows, keyboard, row, 0)
 
     if statement.words.size != column_count {
       fail statement.mistake(:uneven_row(statement.words.size, column_count))

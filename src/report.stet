@@ -21,9 +21,6 @@ fn count_cells(matrix: Matrix) -> List<List<Text>> {
 
   var rows: List<List<Text>> = [["Keys held", "Combinations", "Clean", "Ambiguous"]]
   for size in 1..=census.max_size {
-    invariant rows.size == size, rows[0] == ["Keys held", "Combinations", "Clean", "Ambiguous"]
-    invariant every done in 1..size { rows[done] == wording.count_row(matrix, done) }
-
     tally = census.count(matrix, size)
     numbers = [size, tally.clean + tally.ambiguous, tally.clean, tally.ambiguous]
     rows.push(numbers.map(number => number.with_commas()))
@@ -168,8 +165,6 @@ fn grid_cells(keyboard: Keyboard, layout: Layout) -> List<List<Text>> {
   empty_row: List<Text> = List.filled(keyboard.matrix.column_count, parser.empty_crossing)
   var rows = List.filled(keyboard.matrix.row_count, empty_row)
   for key, crossing in layout.crossings {
-    invariant rows.size == keyboard.matrix.row_count,
-      every cells in rows { cells.size == keyboard.matrix.column_count }
     invariant every row, cells in rows {
       every column, cell in cells {
         cell

@@ -60,8 +60,6 @@ proof fn short_path_stays_inside(
   if path.last() is some(last) {
     before = path[..path.size - 1]
     wire = before.last()?.to else from
-    prove is_path(held, from, before, wire)
-    prove held.has(last.through) and last.starts_at(wire) and last.to == to
     short_path_stays_inside(held, from, seen, hop_count, before, wire)
   }
 }

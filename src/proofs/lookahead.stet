@@ -94,6 +94,8 @@ proof fn two_keys_are_predicted(
   (a, b) = ends[first]
   (c, d) = ends[key]
   merged = after_merging(ends, a, b)
+
+  // Holding the first key merges its two nets, so the rule for one key applies to the second.
   holding_merges(matrix, held, ends, first)
   only_bridge_is_safe(matrix, held + [matrix.keys[first]], merged, key)
   only_bridge_counts_once(merged, key)

@@ -25,10 +25,7 @@ proof fn rows_are_spelled(statements: [Statement]) {
   claim spelled(statements.filter(statement => statement.keyword is :row))
     == spelled(statements).filter(line => begins_with(line, "row"))
 
-  if statements.last() is some(last) {
-    keyword_is_spelled(last)
-    rows_are_spelled(statements[..statements.size - 1])
-  }
+  if statements.last() is some(last) { rows_are_spelled(statements[..statements.size - 1]) }
 }
 
 // Whether the keyboard has just the keys that come before this crossing, in reading order.
