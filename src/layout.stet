@@ -42,6 +42,10 @@ pub fn Layout.swapped(self, first: KeyId, second: KeyId) -> Layout {
 pub fn Layout.key_at(self, crossing: Crossing) -> KeyId? { @crossings.find(crossing) }
 
 pub fn Layout.held(self, combination: Combination) -> List<Crossing> {
+  // The report's claims call this too, so a slip here would change them along with the report.
+  claim result.size == combination.keys.size
+  claim every at, key in combination.keys { @crossings.get(key) == result[at] }
+
   combination.keys.map(key => @crossings[key])
 }
 
