@@ -22,5 +22,8 @@
 
 ## Other rules
 - The same keys may be listed as a combination more than once, and each listing counts.
+- Troubled combinations are shown with the essential ones first, then the heaviest, and then in the
+  order that they were listed.
+- The path that's shown for a key passes through as few keys as any can.
 - Of equally good swaps, the one that moves keys of the least listed weight is suggested, and then
   the one whose keys come first in the given grid.

@@ -68,20 +68,48 @@ needs two at once. Make the swaps in order. They change which combinations are a
 many, so list every one that you care about.
 
 Counting takes about 0.2 seconds for 85 keys, 2 seconds for 144, and 35 seconds for 256. The search
-adds about 2 seconds for 300 listed combinations, and half a minute for 5,000.
+adds about 2 seconds for 300 listed combinations, and 30 to 60 seconds for 5,000.
 
 ## What's proved
-For every keyboard, whenever the program gives an answer:
+These hold for every keyboard, whenever the program gives an answer.
+
+**Your description.** If it's accepted, the keyboard has each key at the crossing that you gave it,
+each pin, and each combination with its kind, weight and keys, and it has no others.
+
+**Ambiguity.**
 - An empty crossing is never a phantom. Every phantom or masked key is found, and no other.
-- Each path leads from that key's row to its column, through other keys that are held.
+- Each of those has a path from its row to its column, through other keys that are held, and no
+  shorter path exists.
 - A clean combination reads like no other, and an ambiguous one does read like another.
 - The counts are exact, and clean and ambiguous add up to all combinations of that size.
+
+**Swaps.**
 - Wherever you stop in the list of swaps, no pinned key has moved, and each essential shortcut that
   was clean at the start or after an earlier swap is still clean.
 - Each swap exchanges just its two keys, and fixes an essential shortcut or lowers the troubled
-  weight. Unless `--max-swaps` ends the search, no allowed swap that would do so is left.
+  weight. It's the best single swap that's allowed, with ties broken as NOTES.md says.
+- The search ends, and keeps to `--max-swaps`. Unless that stops it, no allowed swap that would help
+  is left.
+
+**The report's text,** which src/wording.stet spells out:
+- The troubled list has just the ambiguous combinations, once for each time that they're listed,
+  with essential ones first, then the heaviest, and then in the order that you listed them.
+- Each phantom or masked key is printed with its own name and path. It's called masked if the
+  combination holds it, and otherwise a phantom.
+- The printed swaps are the search's, in order, and give each key's place just before that swap.
+- The "fixes" and "breaks" lines name just the combinations that the swap changes, and no essential
+  shortcut is ever on a "breaks" line.
+- The troubled totals and the closing lines are right.
+- The cells of the two tables are right: the counts, and the grid after the last swap, which has
+  every key at its new place and `--` everywhere else.
 
 ## What's only tested
-- Reading the description, and putting the results into words, including the new grid.
-- That each swap is the best one available, and that the search ends and keeps to `--max-swaps`.
-- That a path is the shortest. That one is found at all is also checked at run time.
+- That a valid description is accepted, that a faulty one is refused, and the message for it.
+- Turning the cells of the two tables into aligned lines, and the report's first line.
+- The command itself: its options, reading the input, joining and printing the report's three
+  sections, and its exit codes.
+- That the program as a whole finishes without a crash, and how long it takes.
+
+Besides fixed examples, the tests draw descriptions of up to 4 rows and 5 columns and run the command
+on them. src/audit.tests reads every line of each report, and checks it against a plain model of the
+wiring. The scripts in test/ run the built program on up to 144 keys.
