@@ -27,6 +27,12 @@ test "a troubled essential shortcut is fixed at any cost, and then stays fixed" 
   expect suggestions(dilemma + "essential 1 A B D\nshortcut 1000 A B C") == ["CD"]
 }
 
+// A+B+D+E is troubled, since its keys mask one another, but it reads as just those four. After the
+// swap, it would read as all six.
+test "an essential shortcut that shows no phantom isn't given one" {
+  expect suggestions(dilemma + "essential 9 A B D E\n{each("typing", "essential")} 1 A B D") == []
+}
+
 test "a pinned key stays, even if an essential shortcut needs it to move" {
   expect suggestions(dilemma + "essential 1 A B D\npin {each("C", "D")}") == []
 }
