@@ -18,6 +18,12 @@ pub spec fn is_clean(matrix: Matrix, held: [Crossing]) -> Bool {
   every key in matrix.keys { not is_bypassed(held, key) }
 }
 
+// Whether just the held keys read as pressed. That's also true of an ambiguous combination, if all
+// of its bypassed keys are masked.
+pub spec fn reads_as_held(matrix: Matrix, held: [Crossing]) -> Bool {
+  every key in matrix.keys { reads_pressed(held, key) == held.has(key) }
+}
+
 pub spec fn read_alike(matrix: Matrix, a: [Crossing], b: [Crossing]) -> Bool {
   every key in matrix.keys { reads_pressed(a, key) == reads_pressed(b, key) }
 }

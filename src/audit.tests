@@ -30,6 +30,18 @@ fn Grid.held(self, listing: Listing) -> List<Crossing> {
 
 fn Grid.troubles(self, listing: Listing) -> Bool { model.is_ambiguous(@keys(), @held(listing)) }
 
+// The essential listings for which a scan finds just the keys that are held.
+fn Grid.working_essentials(self, listings: [Listing]) -> List<Listing> {
+  listings.filter(listing => {
+    listing.kind == "essential" and model.scan(@keys(), @held(listing)).size == listing.names.size
+  })
+}
+
+fn Grid.keeps_working(self, before: Grid, listings: [Listing]) -> Bool {
+  worked = before.working_essentials(listings)
+  @working_essentials(worked) == worked
+}
+
 // Essential listings come first, then the heaviest, and then the first that was listed.
 fn Grid.troubled(self, listings: [Listing]) -> List<Listing> {
   var ordered = List<Listing>()
@@ -182,7 +194,7 @@ fn Reader.check_swap(edit self, given: Description, before: Grid, number: Int) -
   troubled = after.troubled(given.listings)
   broken = troubled.filter(listing => not before.troubles(listing))
   expect not given.pins.has(first) and not given.pins.has(second)
-  expect essential_count(broken) == 0
+  expect essential_count(broken) == 0 and after.keeps_working(before, given.listings)
   expect gain(was_troubled, troubled) > (0, 0)
   expect gain(was_troubled, troubled) == gains(given, before).max()
 
@@ -218,7 +230,9 @@ fn gains(given: Description, grid: Grid) -> List<(Int, i128)> {
   var found = List<(Int, i128)>()
   for at, first in movable {
     for second in movable[..at] {
-      troubled = grid.swapped(first, second).troubled(given.listings)
+      after = grid.swapped(first, second)
+      if not after.keeps_working(grid, given.listings) { continue }
+      troubled = after.troubled(given.listings)
       if troubled.all(listing => listing.kind != "essential" or was_troubled.has(listing)) {
         found.push(gain(was_troubled, troubled))
       }

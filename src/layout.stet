@@ -1,5 +1,5 @@
 // Where each key is, and how much trouble that gives the listed combinations.
-import ./ambiguity { is_ambiguous, is_clean }
+import ./ambiguity { is_ambiguous, is_clean, reads_as_held }
 import ./keyboard { Combination, KeyId, Keyboard }
 import ./matrix { Crossing, are_distinct }
 
@@ -15,6 +15,11 @@ pub spec fn Layout.fits(self, keyboard: Keyboard) -> Bool {
 pub spec fn Layout.keeps_clean(self, keyboard: Keyboard, combination: Combination) -> Bool {
   combination.is_among(@crossings.size)
     and is_clean(keyboard.matrix, combination.keys.map(key => @crossings[key]))
+}
+
+pub spec fn Layout.reads_right(self, keyboard: Keyboard, combination: Combination) -> Bool {
+  combination.is_among(@crossings.size)
+    and reads_as_held(keyboard.matrix, combination.keys.map(key => @crossings[key]))
 }
 
 // Returns the layout that the developer gave.

@@ -23,11 +23,15 @@ pub spec fn keeps_pins(keyboard: Keyboard, before: Layout, after: Layout) -> Boo
   every key in keyboard.pinned { after.crossings.get(key) == before.crossings.get(key) }
 }
 
+// Whether a combination becomes ambiguous, or stops reading as just its own keys.
+pub spec fn breaks(keyboard: Keyboard, before: Layout, after: Layout, listed: Combination) -> Bool {
+  (before.keeps_clean(keyboard, listed) and not after.keeps_clean(keyboard, listed))
+    or (before.reads_right(keyboard, listed) and not after.reads_right(keyboard, listed))
+}
+
 pub spec fn keeps_essentials(keyboard: Keyboard, before: Layout, after: Layout) -> Bool {
   every listed in keyboard.combinations {
-    if listed.kind is :essential and before.keeps_clean(keyboard, listed) {
-      after.keeps_clean(keyboard, listed)
-    }
+    if listed.kind is :essential { not breaks(keyboard, before, after, listed) }
   }
 }
 

@@ -71,6 +71,10 @@ fn clean_in(keyboard: Keyboard, places: [Crossing]) -> List<Combination> {
   )
 }
 
+fn reads_right(places: [Crossing], listed: Combination) -> Bool {
+  model.scan(places, listed.keys.map(key => places[key])).size == listed.keys.size
+}
+
 fn score(clean: [Combination], disturbed: [Combination]) -> (Int, Int, Int) {
   essentials = clean.count(listed => listed.kind is :essential)
   (essentials, clean.sum(listed => listed.weight), -disturbed.sum(listed => listed.weight))
@@ -79,6 +83,9 @@ fn score(clean: [Combination], disturbed: [Combination]) -> (Int, Int, Int) {
 // Scores every swap from scratch, by scanning.
 fn plain_suggestions(keyboard: Keyboard, places: [Crossing]) -> List<Text> {
   clean = clean_in(keyboard, places)
+  working = keyboard.combinations.filter(
+    listed => listed.kind is :essential and reads_right(places, listed)
+  )
   var best_score = score(clean, []), best: (Text, List<Crossing>)? = none
   for first, first_name in keyboard.names {
     for second, second_name in keyboard.names {
@@ -87,6 +94,7 @@ fn plain_suggestions(keyboard: Keyboard, places: [Crossing]) -> List<Text> {
       now_clean = clean_in(keyboard, moved)
       if keyboard.pinned.any(key => moved[key] != places[key]) { continue }
       if clean.any(listed => listed.kind is :essential and not now_clean.has(listed)) { continue }
+      if working.any(listed => not reads_right(moved, listed)) { continue }
       disturbed =
         keyboard.combinations.filter(listed => listed.keys.any(key => moved[key] != places[key]))
       if score(now_clean, disturbed) > best_score {
