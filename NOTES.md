@@ -7,14 +7,19 @@
 - **May a key move to an empty crossing?** Taken as no: a swap exchanges two keys. So swaps decide
   which combinations are ambiguous, and never how many.
 - **What if an essential shortcut is troubled from the start?** Fixing it comes before any weight,
-  even if heavier combinations suffer. Until it's fixed, a swap may change which phantoms it shows.
+  even if heavier combinations suffer. If it shows phantoms, a swap may change which they are.
+- **Is it breaking an essential shortcut to give it its first phantom, if it's troubled already?**
+  Taken as yes. One whose keys only mask each other, such as the corners of a rectangle, reads as
+  just those keys, and no swap may spoil that. The cost is that it may stay troubled, where swaps
+  that passed through a phantom could have made it clean.
 - **Does each swap have to be safe by itself?** Taken as no: the swaps are a sequence, which is safe
   to stop anywhere, but not to reorder or pick from.
 
 ## Rules that must always hold
 1. A crossing with no key on it is never reported as a phantom key.
 2. Clean and ambiguous combinations add up to all combinations of that size.
-3. A suggested swap never breaks a shortcut marked essential.
+3. A suggested swap never breaks a shortcut marked essential: it never makes a clean one ambiguous,
+   or gives a phantom to one that had none.
 4. A suggested swap never moves a pinned key.
 5. A combination that's called clean can't be mistaken for any other.
 6. Every path that's shown can be traced on my grid, through keys that I'm holding.

@@ -85,7 +85,8 @@ each pin, and each combination with its kind, weight and keys, and it has no oth
 
 **Swaps.**
 - Wherever you stop in the list of swaps, no pinned key has moved, and each essential shortcut that
-  was clean at the start or after an earlier swap is still clean.
+  was clean at the start or after an earlier swap is still clean. One that had no phantom still has
+  none, even if it's ambiguous.
 - Each swap exchanges just its two keys, and fixes an essential shortcut or lowers the troubled
   weight. It's the best single swap that's allowed, with ties broken as NOTES.md says.
 - The search ends, and keeps to `--max-swaps`. Unless that stops it, no allowed swap that would help

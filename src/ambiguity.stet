@@ -56,6 +56,7 @@ pub proof fn bypassed_key_changes_nothing(matrix: Matrix, held: [Crossing], key:
 pub fn is_ambiguous(matrix: Matrix, held: [Crossing]) -> Bool {
   proved require matrix.has_all(held), are_distinct(held)
   claim result == not is_clean(matrix, held)
+  claim result or reads_as_held(matrix, held) by { held_keys_read_pressed(held) }
 
   var nets = Nets(matrix, [])
   for at, key in held {
@@ -72,5 +73,14 @@ pub fn is_ambiguous(matrix: Matrix, held: [Crossing]) -> Bool {
 
   // No held key is masked, which leaves the phantoms.
   proof clean_means_no_mask_or_phantom(matrix, held)
+  matrix.keys.any(key => nets.reads_pressed(key) and not held.has(key))
+}
+
+pub fn has_phantom(matrix: Matrix, held: [Crossing]) -> Bool {
+  proved require matrix.has_all(held)
+  claim result == not reads_as_held(matrix, held)
+
+  proof held_keys_read_pressed(held)
+  nets = Nets(matrix, held)
   matrix.keys.any(key => nets.reads_pressed(key) and not held.has(key))
 }

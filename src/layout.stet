@@ -1,5 +1,5 @@
 // Where each key is, and how much trouble that gives the listed combinations.
-import ./ambiguity { is_ambiguous, is_clean, reads_as_held }
+import ./ambiguity { has_phantom, is_ambiguous, is_clean, reads_as_held }
 import ./keyboard { Combination, KeyId, Keyboard }
 import ./matrix { Crossing, are_distinct }
 
@@ -57,8 +57,16 @@ pub fn Layout.held(self, combination: Combination) -> List<Crossing> {
 pub fn Layout.troubles(self, keyboard: Keyboard, combination: Combination) -> Bool {
   proved require @fits(keyboard), combination.is_among(keyboard.names.size)
   claim result == not @keeps_clean(keyboard, combination)
+  claim result or @reads_right(keyboard, combination)
 
   is_ambiguous(keyboard.matrix, @held(combination))
+}
+
+pub fn Layout.shows_phantom(self, keyboard: Keyboard, combination: Combination) -> Bool {
+  proved require @fits(keyboard), combination.is_among(keyboard.names.size)
+  claim result == not @reads_right(keyboard, combination)
+
+  has_phantom(keyboard.matrix, @held(combination))
 }
 
 pub spec fn matters_more(a: Combination, b: Combination) -> Bool {

@@ -152,7 +152,7 @@ fn best_swap(keyboard: Keyboard, before: Layout) -> Swap? {
       if keyboard.pinned.has(first) or keyboard.pinned.has(second) { continue }
       swap = Swap { first, second, layout: before.swapped(first, second) }
       proof reversed_swap_is_alike(keyboard, before, swap)
-      gain = gain_of(keyboard, swap, proof_only(before), was_troubled) else continue
+      gain = gain_of(keyboard, swap, before, was_troubled) else continue
       if gain > best_gain {
         best = swap
         best_gain = gain
@@ -164,12 +164,8 @@ fn best_swap(keyboard: Keyboard, before: Layout) -> Swap? {
 }
 
 // Returns none if the swap breaks an essential shortcut.
-fn gain_of(
-  keyboard: Keyboard,
-  swap: Swap,
-  before: ProofOnly<Layout>,
-  was_troubled: [Bool],
-) -> Gain? {
+fn gain_of(keyboard: Keyboard, swap: Swap, before: Layout, was_troubled: [Bool]) -> Gain? {
+  proved require before.fits(keyboard)
   proved require swap.layout.fits(keyboard), swap.layout.is_swap_of(before, swap.first, swap.second)
   proved require was_troubled
     == keyboard.combinations.map(listed => not before.keeps_clean(keyboard, listed))
@@ -179,9 +175,7 @@ fn gain_of(
   var gain = Gain {}
   for at, listed in keyboard.combinations {
     invariant every done in keyboard.combinations[..at] {
-      if done.kind is :essential and before.keeps_clean(keyboard, done) {
-        swap.layout.keeps_clean(keyboard, done)
-      }
+      if done.kind is :essential { not breaks(keyboard, before, swap.layout, done) }
     }
 
     if not listed.keys.has(swap.first) and not listed.keys.has(swap.second) {
@@ -192,8 +186,15 @@ fn gain_of(
 
     gain.stability -= listed.weight
     is_troubled = swap.layout.troubles(keyboard, listed)
+    if listed.kind is :essential and is_troubled {
+      if not was_troubled[at] { return none }
+
+      // If its keys only mask each other, it's troubled but still reads right.
+      had_phantom = before.shows_phantom(keyboard, listed)
+      if not had_phantom and swap.layout.shows_phantom(keyboard, listed) { return none }
+    }
+
     if is_troubled and not was_troubled[at] {
-      if listed.kind is :essential { return none }
       gain.weight -= listed.weight
     } else if was_troubled[at] and not is_troubled {
       if listed.kind is :essential { gain.essentials += 1 }
