@@ -74,6 +74,12 @@ test "refuses text that it can't understand or safely print" {
   expect complaint(['\n', 0xff]) == "line 2: the text isn't UTF-8"
 }
 
+// Some editors show these as line breaks, and others don't.
+test "refuses a line break that isn't LF or CR LF" {
+  input = each("row A B\rrow C D", "# note\rpin A\nrow A", "# note\u{2028}essential 1 A\nrow A")
+  expect complaint(input) == "line 1: this line has a line break in it that isn't LF or CR LF"
+}
+
 test "damaged input doesn't cause a panic" (position: u16, new_byte: u8?) {
   var input = copy sample.bytes
   index = Int(position) % input.size
