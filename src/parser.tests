@@ -80,6 +80,19 @@ test "refuses a line break that isn't LF or CR LF" {
   expect complaint(input) == "line 1: this line has a line break in it that isn't LF or CR LF"
 }
 
+// These are the characters that Unicode says must end a line.
+test "no kind of line break changes what a description says, unless it's refused" (seed: u64) {
+  text = drawn.description(seed).text
+  intended = parse(text)
+  for line_break in "\n\u{b}\u{c}\r\u{85}\u{2028}\u{2029}".chars {
+    for at, byte in text.bytes {
+      if byte != '\n' { continue }
+      keyboard = parse("{text[..at]}{line_break}{text[at + 1..]}") catch _ { continue }
+      expect keyboard == intended
+    }
+  }
+}
+
 test "damaged input doesn't cause a panic" (position: u16, new_byte: u8?) {
   var input = copy sample.bytes
   index = Int(position) % input.size
