@@ -26,6 +26,8 @@
 7. Every suggested swap is an improvement, and none loses a key or puts two on one crossing.
 
 ## Other rules
+- A line ends with LF or CR LF. Any other line break within a line, such as a bare CR, is a mistake,
+  even in a comment.
 - The same keys may be listed as a combination more than once, and each listing counts.
 - Troubled combinations are shown with the essential ones first, then the heaviest, and then in the
   order that they were listed.

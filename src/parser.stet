@@ -13,6 +13,7 @@ pub const empty_crossing = "--"
 
 pub type Problem =
   | not_utf8
+  | stray_line_break
   | control_character
   | unknown_keyword(Text)
   | uneven_row(found: Int, expected: Int)
@@ -31,6 +32,7 @@ type Statement { line_number: Int, keyword: Keyword, words: List<Str> }
 fn Problem.message(self) -> Text {
   match self {
     :not_utf8 => "the text isn't UTF-8"
+    :stray_line_break => "this line has a line break in it that isn't LF or CR LF"
     :control_character => "a word has a control character in it"
     :unknown_keyword(word) => "expected row, pin, essential, shortcut or typing, but found '{word}'"
     :uneven_row(found, expected) =>
@@ -88,6 +90,7 @@ fn split_statements(input: [u8]) -> List<Statement> {
     prove lines_of(input)[..index + 1] == lines_of(input)[..index] + [bytes.word_list()]
     line_number = index + 1
     line = bytes.utf8() else fail Mistake { line_number, problem: :not_utf8 }
+    if has_line_break(line.trim()) { fail Mistake { line_number, problem: :stray_line_break } }
     words = line.words().list()
     first = words.first() else continue
     if first.starts_with("#") { continue }
@@ -102,6 +105,11 @@ fn split_statements(input: [u8]) -> List<Statement> {
   }
 
   statements
+}
+
+// An editor may show any of these as the end of a line, even in a comment.
+fn has_line_break(text: Str) -> Bool {
+  text.chars.any(c => c is '\u{b}' | '\u{c}' | '\r' | '\u{85}' | '\u{2028}' | '\u{2029}')
 }
 
 fn parse_keyword(word: Str) -> Keyword? {
