@@ -93,6 +93,17 @@ test "no kind of line break changes what a description says, unless it's refused
   }
 }
 
+test "refuses a character that can't be seen, where it would make a key or join two" {
+  rest = each("C --\u{a0}", "C --\u{200b}", "C \u{feff}--", "C \u{200b}", "C\u{a0}D E")
+  expect complaint("row A B\nrow {rest}")
+    == "line 2: a word has a special space or an invisible character in it"
+}
+
+test "a name may have an invisible character that shapes the others" {
+  name = each("\u{2b06}\u{fe0f}", "\u{645}\u{200c}\u{647}")
+  expect parse("# A comment\u{a0}may have any.\nrow {name}").names == [copy name]
+}
+
 test "damaged input doesn't cause a panic" (position: u16, new_byte: u8?) {
   var input = copy sample.bytes
   index = Int(position) % input.size
