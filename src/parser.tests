@@ -1,3 +1,5 @@
+import random
+import unicode
 import ./drawn { Listing }
 
 const sample = """
@@ -102,6 +104,34 @@ test "refuses a character that can't be seen, where it would make a key or join 
 test "a name may have an invisible character that shapes the others" {
   name = each("\u{2b06}\u{fe0f}", "\u{645}\u{200c}\u{647}")
   expect parse("# A comment\u{a0}may have any.\nrow {name}").names == [copy name]
+}
+
+// Draws a character outside ASCII that has a Unicode property.
+fn draw_char(edit rng: random.Rng, property: Str) -> Char {
+  bounds = unicode.property_ranges(property) else panic("Unicode has this property")
+  ranges = bounds.chunks(2).filter(range => range[0] > 0x7f)
+  range = ranges[rng.below(ranges.size)]
+  Char.of(u32(range[0] + rng.below(range[1] - range[0] + 1))) else panic("it's a character")
+}
+
+test "nothing that can't be seen adds, moves or loses a key, unless it's refused" (seed: u64) {
+  var rng = random.new(seed), lookalikes = List<Text>()
+  text = drawn.description(seed).text
+  for (at, c) in unicode.char_indices(text) {
+    (before, after) = (text[..at], text[at + c.utf8_size()..])
+    lookalikes.push("{before}{c}{draw_char(edit rng, "Default_Ignorable_Code_Point")}{after}")
+    if c is ' ' | '\t' {
+      space = draw_char(edit rng, "White_Space")
+      lookalikes.extend(["{before}{space}{after}", "{before}{space}{c}{after}"])
+    }
+  }
+
+  intended = parse(text)
+  for lookalike in lookalikes {
+    keyboard = parse(lookalike) catch _ { continue }
+    expect keyboard.matrix == intended.matrix
+    expect keyboard.pinned == intended.pinned and keyboard.combinations == intended.combinations
+  }
 }
 
 test "damaged input doesn't cause a panic" (position: u16, new_byte: u8?) {
