@@ -28,6 +28,8 @@
 ## Other rules
 - A line ends with LF or CR LF. Any other line break within a line, such as a bare CR, is a mistake,
   even in a comment.
+- Only spaces and tabs separate words. Outside a comment, any other space is a mistake, such as a
+  no-break space. So is a word that's invisible, or that's `--` with invisible characters added.
 - The same keys may be listed as a combination more than once, and each listing counts.
 - Troubled combinations are shown with the essential ones first, then the heaviest, and then in the
   order that they were listed.

@@ -1,6 +1,7 @@
 // Reads a keyboard's description. README.md gives the format.
 part proofs/parser
 
+import unicode
 import ./description {
   begins_with, is_statement, lines_of, lists_combination, gives_combination, gives_combinations,
   gives_grid, gives_pins, statements_of,
@@ -15,6 +16,7 @@ pub type Problem =
   | not_utf8
   | stray_line_break
   | control_character
+  | unseen_character
   | unknown_keyword(Text)
   | uneven_row(found: Int, expected: Int)
   | placed_twice(Text)
@@ -34,6 +36,7 @@ fn Problem.message(self) -> Text {
     :not_utf8 => "the text isn't UTF-8"
     :stray_line_break => "this line has a line break in it that isn't LF or CR LF"
     :control_character => "a word has a control character in it"
+    :unseen_character => "a word has a special space or an invisible character in it"
     :unknown_keyword(word) => "expected row, pin, essential, shortcut or typing, but found '{word}'"
     :uneven_row(found, expected) =>
       "this row has {found.with_noun("crossing")}, but the first has {expected}"
@@ -98,6 +101,10 @@ fn split_statements(input: [u8]) -> List<Statement> {
       fail Mistake { line_number, problem: :control_character }
     }
 
+    if words.any(word => is_disguised(word)) {
+      fail Mistake { line_number, problem: :unseen_character }
+    }
+
     keyword = parse_keyword(first)
       else fail Mistake { line_number, problem: :unknown_keyword(first) }
     prove Statement { line_number, keyword, words: copy words[1..] }.line() == bytes.word_list()
@@ -110,6 +117,15 @@ fn split_statements(input: [u8]) -> List<Statement> {
 // An editor may show any of these as the end of a line, even in a comment.
 fn has_line_break(text: Str) -> Bool {
   text.chars.any(c => c is '\u{b}' | '\u{c}' | '\r' | '\u{85}' | '\u{2028}' | '\u{2029}')
+}
+
+// Whether a name would look like two words, like none, or like an empty crossing. Other invisible
+// characters are allowed, since emoji and some scripts need them.
+fn is_disguised(word: Str) -> Bool {
+  visible = unicode.split_where(word, c => unicode.is_default_ignorable(c)).join("")
+  word.chars.any(c => c.is_space())
+    or visible.is_empty()
+    or (visible == empty_crossing and word != empty_crossing)
 }
 
 fn parse_keyword(word: Str) -> Keyword? {
