@@ -42,3 +42,18 @@ grep '^row ' out > new_grid
 cat new_grid list | "$PROGRAM" > out
 expect_line "Troubled: $left"
 if grep '^1\. Swap' out; then exit 1; fi
+
+# Wires that have no key add nothing to the counts, and next to nothing to the time. This grid has
+# 2 rows of 40 keys, among 1,000 rows and 1,000 columns.
+awk 'BEGIN {
+  for (row = 0; row < 1000; row++) {
+    printf "row"
+    for (column = 0; column < 1000; column++) {
+      printf " %s", (row % 500 == 7 && column % 25 == 3 ? "k" row "_" column : "--")
+    }
+    print ""
+  }
+}' > sparse
+timeout 30 "$PROGRAM" sparse > out || { echo "the sparse grid failed or took 30 s"; exit 1; }
+expect_line '80 keys on 1,000 rows and 1,000 columns'
+expect_line ' 3 82,160 79,040 3,120'  # Each of the 780 rectangles has four ambiguous triples.
