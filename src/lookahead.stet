@@ -14,6 +14,8 @@ pub type Lookahead {
 }
   claim every (a, b) in @ends { a < @bridges.size and b < @bridges.size }
   claim are_bridge_counts(@bridges, @ends)
+  // The table is square and is built very often, so only the keys may decide its size.
+  claim @bridges.size <= 2 * @ends.size
 
 spec fn lies_between(ends: (Size, Size), a: Int, b: Int) -> Bool {
   (ends.0 == a and ends.1 == b) or (ends.0 == b and ends.1 == a)
