@@ -2,6 +2,7 @@
 part proofs/census
 
 import ./ambiguity { is_clean }
+import ./compact
 import ./lookahead { Lookahead }
 import ./matrix { Crossing, Matrix }
 
@@ -34,11 +35,12 @@ pub fn count(matrix: Matrix, size: CombinationSize) -> Tally {
   claim result.clean + result.ambiguous == binomial(matrix.keys.size, size)
   claim result.clean == clean_count(matrix, [], 0, size)
 
-  count_extensions(matrix, [], 0, size)
+  count_extensions(compact.without_idle_wires(matrix), [], 0, size)
 }
 
 // Counts the ways to add `more` keys to a clean combination, out of those from index `start` on.
 fn count_extensions(matrix: Matrix, held: [Crossing], start: Size, more: CombinationSize) -> Tally {
+  proved require matrix.is_compact()
   proved require start <= matrix.keys.size, matrix.has_all(held), is_clean(matrix, held)
   proved require every at in start..matrix.keys.size { not held.has(matrix.keys[at]) }
   claim result.clean + result.ambiguous == binomial(matrix.keys.size - start, more)

@@ -48,7 +48,7 @@ pub spec fn Lookahead.predicts(self, matrix: Matrix, held: [Crossing]) -> Bool {
 }
 
 pub fn Lookahead.new(matrix: Matrix, held: [Crossing]) -> Lookahead {
-  proved require matrix.has_all(held)
+  proved require matrix.is_compact(), matrix.has_all(held)
   claim if is_clean(matrix, held) { result.predicts(matrix, held) }
 
   nets = Nets(matrix, held)

@@ -53,6 +53,9 @@ pub spec fn Matrix.has_wire(self, wire: Wire) -> Bool {
   }
 }
 
+// Whether it has no more wires than its keys could use.
+pub spec fn Matrix.is_compact(self) -> Bool { @row_count + @column_count <= 2 * @keys.size }
+
 pub spec fn Matrix.has_all(self, held: [Crossing]) -> Bool {
   every key in held { @keys.has(key) }
 }
