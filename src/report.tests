@@ -26,6 +26,12 @@ test "explains phantom and masked keys, with essential shortcuts first and then 
     """
 }
 
+test "a plus in a key's name can't be taken for the one between keys" {
+  report = troubles(parse("row X KP+ +1\nrow 1 Y KP\ntyping 1 X KP+ 1\ntyping 1 X KP +1"))
+  expect report.contains("\nX + KP+ + 1 (typing, weight 1)\n")
+  expect report.contains("\nX + KP + +1 (typing, weight 1)\n")
+}
+
 test "the largest weights add up" {
   keyboard = parse("row A B\nrow C D" + "\nshortcut {Int.max_value()} A B C".repeat(2))
   expect troubles(keyboard).contains("weight 18,446,744,073,709,551,614 of")
