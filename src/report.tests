@@ -32,6 +32,27 @@ test "a plus in a key's name can't be taken for the one between keys" {
   expect report.contains("\nX + KP + +1 (typing, weight 1)\n")
 }
 
+// A combination needs three keys to be troubled, so no smaller one is ever printed.
+test "different combinations never have the same title" {
+  keyboard = parse("row A B C + ++ A+ +B A+B B+C (typing, 1)")
+  var lists: List<List<KeyId>> = [[]], seen = Set<Text>()
+  for size in 1..=4 {
+    lists = lists.flat_map(keys => {
+      List
+        .filled_by(keyboard.names.size, key => key)
+        .filter(key => not keys.has(key))
+        .map(key => keys + [key])
+    })
+
+    if size < 3 { continue }
+    for keys in lists {
+      text = title(keyboard, Combination { kind: :typing, weight: 1, keys })
+      expect not seen.has(text)
+      seen.add(text)
+    }
+  }
+}
+
 test "the largest weights add up" {
   keyboard = parse("row A B\nrow C D" + "\nshortcut {Int.max_value()} A B C".repeat(2))
   expect troubles(keyboard).contains("weight 18,446,744,073,709,551,614 of")
