@@ -33,6 +33,7 @@
 - The same keys may be listed as a combination more than once, and each listing counts.
 - Troubled combinations are shown with the essential ones first, then the heaviest, and then in the
   order that they were listed.
+- A combination is printed as `Ctrl+Shift+T`, or as `Ctrl + Shift + KP+` if a name has a plus in it.
 - The path that's shown for a key passes through as few keys as any can.
 - Of equally good swaps, the one that moves keys of the least listed weight is suggested, and then
   the one whose keys come first in the given grid.

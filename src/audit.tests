@@ -59,7 +59,8 @@ fn essential_count(listings: [Listing]) -> Int { listings.count(each => each.kin
 fn weight(listings: [Listing]) -> i128 { listings.sum(each => i128(each.weight)) }
 
 fn title(listing: Listing) -> Text {
-  "{listing.names.join("+")} ({listing.kind}, weight {listing.weight.with_commas()})"
+  plus = if listing.names.join("").contains("+") { " + " } else { "+" }
+  "{listing.names.join(plus)} ({listing.kind}, weight {listing.weight.with_commas()})"
 }
 
 fn summary(troubled: [Listing], listings: [Listing]) -> Text {

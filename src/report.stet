@@ -206,8 +206,10 @@ fn total_weight(combinations: [Combination]) -> Text {
 fn title(keyboard: Keyboard, combination: Combination) -> Text {
   claim result == wording.title(keyboard, combination)
 
-  names = combination.keys.map(key => keyboard.names[key]).join("+")
-  "{names} ({combination.kind.name}, weight {combination.weight.with_commas()})"
+  // A name may have a plus in it, but never a space.
+  names = combination.keys.map(key => keyboard.names[key])
+  plus = if names.any(name => name.has('+')) { " + " } else { "+" }
+  "{names.join(plus)} ({combination.kind.name}, weight {combination.weight.with_commas()})"
 }
 
 fn titles(keyboard: Keyboard, label: Str, combinations: [Combination]) -> Text {

@@ -19,10 +19,9 @@ pub spec fn name_at(keyboard: Keyboard, layout: Layout, crossing: Crossing) -> [
 }
 
 pub spec fn title(keyboard: Keyboard, listed: Combination) -> [u8] {
-  listed.keys.map(key => name(keyboard, key)).join("+")
-    + " ({listed.kind.name}, weight "
-    + decimal_with_commas(listed.weight)
-    + ")"
+  names = listed.keys.map(key => name(keyboard, key))
+  plus: [u8] = if names.any(each => each.has('+')) { " + " } else { "+" }
+  names.join(plus) + " ({listed.kind.name}, weight " + decimal_with_commas(listed.weight) + ")"
 }
 
 pub spec fn wire(wire: Wire) -> [u8] {
