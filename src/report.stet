@@ -10,6 +10,8 @@ import ./swaps { Swap }
 import ./wording
 
 pub fn counts(matrix: Matrix) -> Text {
+  claim result.ends_with(unicode.format_table(count_cells(matrix), [:right; 4]))
+
   wires = "{matrix.row_count.with_noun("row")} and {matrix.column_count.with_noun("column")}"
   "{matrix.keys.size.with_noun("key")} on {wires}\n\n"
     + unicode.format_table(count_cells(matrix), [:right; 4])
@@ -149,6 +151,7 @@ fn conclusion(keyboard: Keyboard, layout: Layout, is_at_limit: Bool) -> Text {
 // These lines can replace the rows of the description.
 fn grid(keyboard: Keyboard, layout: Layout) -> Text {
   proved require layout.fits(keyboard)
+  claim result == unicode.format_table(grid_cells(keyboard, layout), [])
 
   unicode.format_table(grid_cells(keyboard, layout), [])
 }
