@@ -10,7 +10,8 @@ suggests swaps of keys that protect the important ones.
     out/phantom-keys --max-swaps 1 < examples/laptop.txt
 
 It exits with 0 after a report, whatever that found, with 1 for a mistake in the description, 2 for a
-wrong option or an unreadable file, and 3 if the report couldn't be written.
+wrong option or an unreadable file, and 3 if the report couldn't be written. If its reader goes away,
+as with `| head`, it ends quietly with 141.
 
 ## Describing a keyboard
 This is examples/small.txt:
