@@ -14,6 +14,12 @@
   that passed through a phantom could have made it clean.
 - **Does each swap have to be safe by itself?** Taken as no: the swaps are a sequence, which is safe
   to stop anywhere, but not to reorder or pick from.
+- **Should the search try two swaps at once?** Taken as no. So an essential shortcut can be left
+  troubled though two swaps would fix it, if the first doesn't help by itself.
+- **May a comment follow a row, and is `--` the only way to write an empty crossing?** Taken as no and
+  yes, so that any symbol can name a key. So `#left` at the end of a row is a key, and so is a dash
+  that an editor put in place of `--`. Either can then be reported as a phantom. The alternative is
+  to refuse such names.
 
 ## Rules that must always hold
 1. A crossing with no key on it is never reported as a phantom key.

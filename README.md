@@ -38,7 +38,8 @@ This is examples/small.txt:
 | `typing WEIGHT KEY...` | Keys that overlap in fast typing. They're weighed just as a shortcut is. |
 
 A key's name is any word but `--`, and case matters. A weight is a whole number, 1 or more. A listed
-combination may have more than five keys. A line that begins with `#` is a comment.
+combination may have more than five keys. A line that begins with `#` is a comment. Anywhere else, a
+word that begins with `#` is a key's name, so don't put a comment after a row.
 
 ## Reading the report
 These are parts of the report on that keyboard, and [examples/small.out](examples/small.out) has all
@@ -75,7 +76,8 @@ adds about 2 seconds for 300 listed combinations, and 30 to 60 seconds for 5,000
 These hold for every keyboard, whenever the program gives an answer.
 
 **Your description.** If it's accepted, the keyboard has each key at the crossing that you gave it,
-each pin, and each combination with its kind, weight and keys, and it has no others.
+each pin, and each combination with its kind, weight and keys, and it has no others. That
+takes a line to end at LF, and a word at an ASCII space or tab.
 
 **Ambiguity.**
 - An empty crossing is never a phantom. Every phantom or masked key is found, and no other.
@@ -106,7 +108,10 @@ each pin, and each combination with its kind, weight and keys, and it has no oth
   every key at its new place and `--` everywhere else.
 
 ## What's only tested
-- That a valid description is accepted, that a faulty one is refused, and the message for it.
+- That a valid description is accepted, that a faulty one is refused, and the message for it. That
+  includes refusing a stray line break or an unseen character, which would make a description say
+  something other than what you see.
+- That two different combinations are never printed alike.
 - Turning the cells of the two tables into aligned lines, and the report's first line.
 - The command itself: its options, reading the input, joining and printing the report's three
   sections, and its exit codes.
