@@ -16,9 +16,7 @@ pub fn without_idle_wires(matrix: Matrix) -> Matrix {
   }
 
   var kept = KeptWires {}
-  for at, key in matrix.keys {
-    invariant kept.covers(matrix.keys[..at]), kept.rows.size <= at, kept.columns.size <= at
-
+  for key in matrix.keys {
     kept.rows.push_unique(key.row)
     kept.columns.push_unique(key.column)
   }

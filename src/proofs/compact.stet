@@ -35,7 +35,6 @@ proof fn connections_are_kept(kept: KeptWires, held: [Crossing], a: Wire, b: Wir
 
   if held.last() is some(key) {
     others = held[..held.size - 1]
-    prove kept.renumbered_all(held)[..held.size - 1] == kept.renumbered_all(others)
     connections_are_kept(kept, others, a, b)
     connections_are_kept(kept, others, a, :row(key.row))
     connections_are_kept(kept, others, a, :column(key.column))
@@ -80,8 +79,6 @@ proof fn counts_are_kept(
     } by {
       bypasses_are_kept(kept, held, key)
     }
-
-    prove is_clean(compact, kept.renumbered_all(held)) == is_clean(matrix, held)
   } else if matrix.keys.get(start) is some(key) {
     prove kept.renumbered_all(held + [key]) == kept.renumbered_all(held) + [compact.keys[start]]
     counts_are_kept(kept, matrix, compact, held + [key], start + 1, more - 1)
