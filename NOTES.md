@@ -16,10 +16,9 @@
   to stop anywhere, but not to reorder or pick from.
 - **Should the search try two swaps at once?** Taken as no. So an essential shortcut can be left
   troubled though two swaps would fix it, if the first doesn't help by itself.
-- **May a comment follow a row, and is `--` the only way to write an empty crossing?** Taken as no and
-  yes, so that any symbol can name a key. So `#left` at the end of a row is a key, and so is a dash
-  that an editor put in place of `--`. Either can then be reported as a phantom. The alternative is
-  to refuse such names.
+- **Should a name that looks like a comment or a dash be refused?** Taken as no, since any symbol
+  may name a key. So `#left` at the end of a row is a key, and so is a long dash that an editor put
+  in place of `--`. Either can then be reported as a phantom.
 
 ## Rules that must always hold
 1. A crossing with no key on it is never reported as a phantom key.

@@ -76,8 +76,8 @@ adds about 2 seconds for 300 listed combinations, and 30 to 60 seconds for 5,000
 These hold for every keyboard, whenever the program gives an answer.
 
 **Your description.** If it's accepted, the keyboard has each key at the crossing that you gave it,
-each pin, and each combination with its kind, weight and keys, and it has no others. That
-takes a line to end at LF, and a word at an ASCII space or tab.
+each pin, and each combination with its kind, weight and keys, and it has no others. The proof
+splits lines at LF and words at ASCII white space, whatever your editor shows.
 
 **Ambiguity.**
 - An empty crossing is never a phantom. Every phantom or masked key is found, and no other.
