@@ -1,34 +1,24 @@
 # Notes
 
 ## Open questions
-- **Is a combination ambiguous even if it shows no phantom key?** Taken as yes, where another
-  combination reads the same. The four corners of a rectangle add no phantom, but can't be told from
-  any three of them.
-- **May a key move to an empty crossing?** Taken as no: a swap exchanges two keys. So swaps decide
-  which combinations are ambiguous, and never how many.
-- **What if an essential shortcut is troubled from the start?** Fixing it comes before any weight,
-  even if heavier combinations suffer. If it shows phantoms, a swap may change which they are.
-- **Is it breaking an essential shortcut to give it its first phantom, if it's troubled already?**
-  Taken as yes. One whose keys only mask each other, such as the corners of a rectangle, reads as
-  just those keys, and no swap may spoil that. The cost is that it may stay troubled, where swaps
-  that passed through a phantom could have made it clean.
-- **Does each swap have to be safe by itself?** Taken as no: the swaps are a sequence, which is safe
-  to stop anywhere, but not to reorder or pick from.
-- **Should the search try two swaps at once?** Taken as no. So an essential shortcut can be left
-  troubled though two swaps would fix it, if the first doesn't help by itself.
-- **Should a name that looks like a comment or a dash be refused?** Taken as no, since any symbol
-  may name a key. So `#left` at the end of a row is a key, and so is a long dash that an editor put
-  in place of `--`. Either can then be reported as a phantom.
+- **With `--moves`, should "No swaps are needed." mention moves?** Taken as no, since it isn't one
+  of the three lines that were asked to change.
+- **Must a pinned key start within its reach?** Taken as yes, like any other key.
 
 ## Rules that must always hold
-1. A crossing with no key on it is never reported as a phantom key.
-2. Clean and ambiguous combinations add up to all combinations of that size.
-3. A suggested swap never breaks a shortcut marked essential: it never makes a clean one ambiguous,
-   or gives a phantom to one that had none.
-4. A suggested swap never moves a pinned key.
+A step is a swap of two keys or, with `--moves`, a move of one key to an empty crossing.
+
+1. A crossing with no key on it is never reported as a phantom key. One that a move has emptied
+   never counts as one.
+2. Clean and ambiguous combinations add up to all combinations of that size. The counts are exact,
+   both on the given grid and after moves.
+3. A suggested step never breaks a shortcut marked essential: it never makes a clean one ambiguous,
+   or gives a phantom to one that had none, even if its keys mask each other.
+4. A suggested step never moves a pinned key.
 5. A combination that's called clean can't be mistaken for any other.
 6. Every path that's shown can be traced on my grid, through keys that I'm holding.
-7. Every suggested swap is an improvement, and none loses a key or puts two on one crossing.
+7. Every suggested step is an improvement, and none loses a key or puts two on one crossing.
+8. Wherever I stop in the plan, every key is within its reach.
 
 ## Other rules
 - A line ends with LF or CR LF. Any other line break within a line, such as a bare CR, is a mistake,
@@ -40,5 +30,23 @@
   order that they were listed.
 - A combination is printed as `Ctrl+Shift+T`, or as `Ctrl + Shift + KP+` if a name has a plus in it.
 - The path that's shown for a key passes through as few keys as any can.
-- Of equally good swaps, the one that moves keys of the least listed weight is suggested, and then
-  the one whose keys come first in the given grid.
+- A combination is ambiguous if another reads the same, even if it shows no phantom, as with the
+  four corners of a rectangle.
+- Any symbol may name a key, even a long dash that an editor put in place of `--`.
+- In a reach line, a wire's number is just digits, and `*` has to stand alone.
+- A key that starts outside all of its reach is reported with its first reach line, once the rest of
+  the description has no mistake. Of several such keys, the first that a reach line names is reported.
+- Each step is judged on the grid as it then stands. So the plan is safe to stop anywhere, but not
+  to reorder or pick from.
+- Fixing an essential shortcut comes before any weight. While one shows phantoms, a step may change
+  which they are. One may be left troubled, if it would take two steps at once to fix it, or a step
+  that gave it its first phantom.
+- Of the allowed steps that fix an essential shortcut or lower the troubled weight, the one that's
+  suggested:
+  1. fixes the most essential shortcuts; then
+  2. leaves the least troubled weight; then
+  3. moves keys of the least listed weight; then
+  4. leaves the fewest ambiguous three-key combinations on the whole grid, listed or not; then
+  5. is a move rather than a swap; then
+  6. has the keys that come first in the given grid; then
+  7. goes to the lowest row, and then the lowest column.
