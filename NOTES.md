@@ -34,8 +34,8 @@ A step is a swap of two keys or, with `--moves`, a move of one key to an empty c
   four corners of a rectangle.
 - Any symbol may name a key, even a long dash that an editor put in place of `--`.
 - In a reach line, a wire's number is just digits, and `*` has to stand alone.
-- A key that starts outside all of its reach is reported with its first reach line, once the rest of
-  the description has no mistake. Of several such keys, the first that a reach line names is reported.
+- Reach lines are checked after all the others. A key that starts outside all of its reach is
+  reported with its first reach line, and of several such keys, it's the one that's named first.
 - Each step is judged on the grid as it then stands. So the plan is safe to stop anywhere, but not
   to reorder or pick from.
 - Fixing an essential shortcut comes before any weight. While one shows phantoms, a step may change

@@ -1,7 +1,8 @@
 // What a description says, for the parser's claims. It follows the format in README.md, and shares
 // no code with the parser.
 import ./keyboard { Combination, Keyboard }
-import ./matrix { Crossing }
+import ./matrix { Crossing, Matrix }
+import ./reach { Reach, Span }
 
 // The words of each line.
 pub spec fn lines_of(input: [u8]) -> [List<List<u8>>] {
@@ -29,6 +30,7 @@ pub spec fn lists_combination(line: [List<u8>]) -> Bool {
 pub spec fn describes(statements: [List<List<u8>>], keyboard: Keyboard) -> Bool {
   gives_grid(statements.filter(line => begins_with(line, "row")), keyboard)
     and gives_pins(statements, keyboard)
+    and gives_reaches(statements.filter(line => begins_with(line, "reach")), keyboard)
     and gives_combinations(statements.filter(line => lists_combination(line)), keyboard)
 }
 
@@ -59,6 +61,34 @@ pub spec fn is_pinned(statements: [List<List<u8>>], name: [u8]) -> Bool {
 
 pub spec fn gives_pins(statements: [List<List<u8>>], keyboard: Keyboard) -> Bool {
   every key, name in keyboard.names { keyboard.pinned.has(key) == is_pinned(statements, name) }
+}
+
+pub spec fn gives_reaches(lines: [List<List<u8>>], keyboard: Keyboard) -> Bool {
+  lines.size == keyboard.reaches.size and every at, reach in keyboard.reaches {
+    gives_reach(lines[at], keyboard.matrix, keyboard.names, reach)
+  }
+}
+
+pub spec fn gives_reach(line: [List<u8>], matrix: Matrix, names: [Text], reach: Reach) -> Bool {
+  line.size == reach.keys.size + 3
+    and gives_wires(line[1], matrix.row_count, reach.rows)
+    and gives_wires(line[2], matrix.column_count, reach.columns)
+    and every at, key in reach.keys { key < names.size and line[at + 3] == names[key] }
+}
+
+pub spec fn gives_wires(list: [u8], wire_count: Int, spans: [Span]) -> Bool {
+  if list == "*" {
+    return spans.size == 1 and spans[0].first == 0 and spans[0].last == wire_count - 1
+  }
+
+  items = list.parts(',')
+  items.size == spans.size and every at, span in spans { gives_span(items[at], span) }
+}
+
+// An item such as 2 or 4-6.
+pub spec fn gives_span(item: [u8], span: Span) -> Bool {
+  dash = item.find('-') else return parsed_int(item) == span.first and span.last == span.first
+  parsed_int(item[..dash]) == span.first and parsed_int(item[dash + 1..]) == span.last
 }
 
 pub spec fn gives_combinations(lines: [List<List<u8>>], keyboard: Keyboard) -> Bool {

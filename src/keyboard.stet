@@ -1,5 +1,6 @@
 // What the developer supplies: named keys on a matrix, and the combinations that matter.
 import ./matrix { Crossing, Matrix, are_distinct }
+import ./reach { Reach, are_within }
 
 // A key's index in `names`, which is also the index in the matrix of the crossing where it starts.
 pub type KeyId = Size
@@ -11,10 +12,12 @@ pub type Keyboard {
   pub readonly matrix: Matrix,
   pub readonly names: List<Text> = [],
   pub readonly pinned: Set<KeyId> = Set(),
+  pub readonly reaches: List<Reach> = [],
   pub readonly combinations: List<Combination> = [],
 }
   claim @names.size == @matrix.keys.size, are_distinct(@names)
   claim every combination in @combinations { combination.is_among(@names.size) }
+  claim are_within(@reaches, @matrix.keys)
 
 pub spec fn Combination.is_among(self, key_count: Int) -> Bool {
   are_distinct(@keys) and every key in @keys { key < key_count }
@@ -25,7 +28,7 @@ pub fn Keyboard.new(row_count: Size, column_count: Size) -> Keyboard {
 }
 
 pub fn Keyboard.add_key(edit self, name: Str, crossing: Crossing) {
-  proved require @find(name) is none
+  proved require @find(name) is none, @reaches.is_empty()
 
   // allow(slow-guard): one pass over the keys is nothing beside counting their combinations.
   @matrix.add_key(crossing)
@@ -35,6 +38,13 @@ pub fn Keyboard.add_key(edit self, name: Str, crossing: Crossing) {
 pub fn Keyboard.find(self, name: Str) -> KeyId? { @names.find_where(each => each == name) }
 
 pub fn Keyboard.pin(edit self, keys: [KeyId]) { @pinned.extend(keys) }
+
+// They're set all at once, since a key may start within just one of its reaches.
+pub fn Keyboard.set_reaches(edit self, take reaches: List<Reach>) {
+  proved require are_within(reaches, @matrix.keys)
+
+  @reaches = reaches
+}
 
 pub fn Keyboard.add_combination(edit self, take combination: Combination) {
   proved require combination.is_among(@names.size)

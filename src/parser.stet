@@ -4,10 +4,11 @@ part proofs/parser
 import unicode
 import ./description {
   begins_with, is_statement, lines_of, lists_combination, gives_combination, gives_combinations,
-  gives_grid, gives_pins, statements_of,
+  gives_grid, gives_pins, gives_reach, gives_span, gives_wires, statements_of,
 }
 import ./keyboard { Combination, KeyId, Keyboard, Kind, Weight }
 import ./matrix { Crossing, are_distinct }
+import ./reach { Reach, Span, allows, are_within }
 
 // It has two characters, so that every punctuation key can go by its own symbol.
 pub const empty_crossing = "--"
@@ -25,10 +26,16 @@ pub type Problem =
   | no_keys
   | unknown_key(Text)
   | listed_twice(Text)
+  | bad_wires(Axis)
+  | backward_range(Text)
+  | unknown_wire(Axis, Text)
+  | out_of_reach(Text, Crossing)
+
+pub type Axis = row | column
 
 pub data Mistake { line_number: Int?, problem: Problem }
 
-type Keyword = row | pin | combination(Kind)
+type Keyword = row | pin | reach | combination(Kind)
 type Statement { line_number: Int, keyword: Keyword, words: List<Str> }
 
 fn Problem.message(self) -> Text {
@@ -37,7 +44,8 @@ fn Problem.message(self) -> Text {
     :stray_line_break => "this line has a line break in it that isn't LF or CR LF"
     :control_character => "a word has a control character in it"
     :unseen_character => "a word has a special space or an invisible character in it"
-    :unknown_keyword(word) => "expected row, pin, essential, shortcut or typing, but found '{word}'"
+    :unknown_keyword(word) =>
+      "expected row, pin, reach, essential, shortcut or typing, but found '{word}'"
     :uneven_row(found, expected) =>
       "this row has {found.with_noun("crossing")}, but the first has {expected}"
     :placed_twice(name) => "'{name}' is on the grid twice (an empty crossing is {empty_crossing})"
@@ -46,6 +54,11 @@ fn Problem.message(self) -> Text {
     :no_keys => "expected at least one key"
     :unknown_key(name) => "no key on the grid is named '{name}'"
     :listed_twice(name) => "'{name}' is listed twice"
+    :bad_wires(axis) => "expected * or a list of {axis.name}s, such as 2 or 0,4-6"
+    :backward_range(range) => "the range {range} runs backward"
+    :unknown_wire(axis, number) => "the grid has no {axis.name} {number} (they count from 0)"
+    :out_of_reach(name, start) =>
+      "'{name}' starts at row {start.row}, column {start.column}, which is outside its reach"
   }
 }
 
@@ -72,12 +85,15 @@ pub fn parse(input: [u8]) -> Keyboard {
     prove lines[at] == statement.line()
     proof keyword_is_spelled(statement)
     match statement.keyword {
-      :row => {}
+      :row | :reach => {}
       :pin => keyboard.pin(parse_keys(keyboard, statement, statement.words))
       :combination(kind) => keyboard.add_combination(parse_combination(keyboard, statement, kind))
     }
   }
 
+  proof reaches_are_spelled(statements)
+  reaches = parse_reaches(keyboard, statements.filter(statement => statement.keyword is :reach))
+  keyboard.set_reaches(reaches)
   keyboard
 }
 
@@ -134,6 +150,7 @@ fn parse_keyword(word: Str) -> Keyword? {
   match word {
     "row" => :row
     "pin" => :pin
+    "reach" => :reach
     else => :combination(try Kind.from_name(word))
   }
 }
@@ -174,6 +191,74 @@ fn parse_combination(keyboard: Keyboard, statement: Statement, kind: Kind) -> Co
   number = statement.words.first()?.to_int() else fail statement.mistake(:bad_weight)
   weight = Weight.of(number) else fail statement.mistake(:bad_weight)
   Combination { kind, weight, keys: parse_keys(keyboard, statement, statement.words[1..]) }
+}
+
+fn parse_reaches(keyboard: Keyboard, statements: [Statement]) -> List<Reach> {
+  claim if succeeds { are_within(result, keyboard.matrix.keys) }
+  claim if succeeds {
+    result.size == statements.size and every at, reach in result {
+      gives_reach(statements[at].line(), keyboard.matrix, keyboard.names, reach)
+    }
+  }
+
+  var reaches = List<Reach>()
+  for statement in statements { reaches.push(parse_reach(keyboard, statement)) }
+
+  for at, reach in reaches {
+    for key in reach.keys {
+      start = keyboard.matrix.keys[key]
+      if not allows(reaches, key, start) {
+        fail statements[at].mistake(:out_of_reach(keyboard.names[key], start))
+      }
+    }
+  }
+
+  reaches
+}
+
+fn parse_reach(keyboard: Keyboard, statement: Statement) -> Reach {
+  claim if succeeds {
+    gives_reach(statement.line(), keyboard.matrix, keyboard.names, result)
+  }
+
+  row_list = statement.words.get(0) else fail statement.mistake(:bad_wires(:row))
+  rows = parse_wires(statement, row_list, :row, keyboard.matrix.row_count)
+  column_list = statement.words.get(1) else fail statement.mistake(:bad_wires(:column))
+  columns = parse_wires(statement, column_list, :column, keyboard.matrix.column_count)
+  Reach { rows, columns, keys: parse_keys(keyboard, statement, statement.words[2..]) }
+}
+
+fn parse_wires(statement: Statement, list: Str, axis: Axis, wire_count: Size) -> List<Span> {
+  claim if succeeds { gives_wires(list, wire_count, result) }
+
+  if list == "*" { return [Span { first: 0, last: wire_count - 1 }] }
+
+  var spans = List<Span>()
+  for item in list.split(',').list() { spans.push(parse_span(statement, item, axis, wire_count)) }
+  spans
+}
+
+fn parse_span(statement: Statement, item: Str, axis: Axis, wire_count: Size) -> Span {
+  claim if succeeds {
+    gives_span(item, result) and 0 <= result.first <= result.last < wire_count
+  }
+
+  (from, to) = item.cut('-')
+  first = parse_wire(statement, from, axis, wire_count)
+  last = parse_wire(statement, to else from, axis, wire_count)
+  if last < first { fail statement.mistake(:backward_range(item)) }
+  Span { first, last }
+}
+
+fn parse_wire(statement: Statement, digits: Str, axis: Axis, wire_count: Size) -> Int {
+  claim if succeeds { parsed_int(digits) == result and 0 <= result < wire_count }
+
+  if digits.is_empty() or not digits.bytes.all(byte => byte.is_digit()) {
+    fail statement.mistake(:bad_wires(axis))
+  }
+
+  if digits.to_int() is some(number) and number < wire_count { return number }
+  fail statement.mistake(:unknown_wire(axis, digits))
 }
 
 fn parse_keys(keyboard: Keyboard, statement: Statement, names: [Str]) -> List<KeyId> {

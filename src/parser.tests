@@ -9,6 +9,7 @@ const sample = """
 
   row . - #
   pin Ctrl
+  reach * 0,1-2 é -
   shortcut 5 Ctrl -
   typing 1 é .
   """
@@ -25,6 +26,13 @@ test "reads every kind of line" {
   expect keyboard.matrix.keys.map(key => (key.row, key.column))
     == [(0, 0), (0, 2), (1, 0), (1, 1), (1, 2)]
   expect keyboard.pinned.keys() == [0]
+  expect keyboard.reaches == [
+    Reach {
+      rows: [Span { first: 0, last: 1 }],
+      columns: [Span { first: 0, last: 0 }, Span { first: 1, last: 2 }],
+      keys: [1, 3],
+    },
+  ]
   expect keyboard.combinations == [
     Combination { kind: :essential, weight: 9, keys: [0, 4] },
     Combination { kind: :shortcut, weight: 5, keys: [0, 3] },
@@ -63,6 +71,39 @@ test "says what's wrong with a list of keys" {
   expect complaint("row A\n{each("pin", "essential 3")}") == "line 2: expected at least one key"
 }
 
+const two_rows = "row Ctrl Alt --\nrow Shift Del --\n"
+
+test "a reach line may come first, overlap itself, and leave a key's start to another line" {
+  expect complaint("reach 1 1-1,0-2,02 Ctrl\n{two_rows}reach 0 0 Ctrl") == "accepted"
+}
+
+test "refuses a malformed list of wires" {
+  list = each("", "Ctrl", ",", "0,", ",0", "0,,1", "-1", "+0", "0-", "0-+1", "0-1-1", "*,0", "0-*")
+  expect complaint("{two_rows}reach {list}")
+    == "line 3: expected * or a list of rows, such as 2 or 0,4-6"
+  expect complaint("{two_rows}reach * {list}")
+    == "line 3: expected * or a list of columns, such as 2 or 0,4-6"
+}
+
+test "says what else is wrong with a reach line" {
+  (rest, problem) = each(
+    ("0,1-0 * Ctrl", "the range 1-0 runs backward"),
+    ("0-2 * Ctrl", "the grid has no row 2 (they count from 0)"),
+    ("* 0,3 Ctrl", "the grid has no column 3 (they count from 0)"),
+    ("9223372036854775808 * Ctrl", "the grid has no row 9223372036854775808 (they count from 0)"),
+    ("* *", "expected at least one key"),
+    ("* * Ctrl Esc", "no key on the grid is named 'Esc'"),
+    ("* * Ctrl Alt Ctrl", "'Ctrl' is listed twice"),
+  )
+  expect complaint("{two_rows}reach {rest}") == "line 3: {problem}"
+}
+
+test "names a key that starts outside all of its reach, and its first reach line" {
+  before = each("reach * * Alt", "pin Shift")
+  expect complaint("{two_rows}{before}\nreach 0 * Ctrl Shift\nreach 1 1-2 Shift\n")
+    == "line 4: 'Shift' starts at row 1, column 0, which is outside its reach"
+}
+
 test "refuses a weight that's missing or out of range" {
   rest = each("", "A", "0 A", "-1 A", "1.5 A", "9223372036854775808 A")
   expect complaint("row A\nshortcut {rest}")
@@ -71,7 +112,7 @@ test "refuses a weight that's missing or out of range" {
 
 test "refuses text that it can't understand or safely print" {
   expect complaint("rows A")
-    == "line 1: expected row, pin, essential, shortcut or typing, but found 'rows'"
+    == "line 1: expected row, pin, reach, essential, shortcut or typing, but found 'rows'"
   expect complaint("row \u{1b}[2J") == "line 1: a word has a control character in it"
   expect complaint(['\n', 0xff]) == "line 2: the text isn't UTF-8"
 }

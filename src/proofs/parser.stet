@@ -4,6 +4,7 @@ spec fn Keyword.word(self) -> [u8] {
   match self {
     :row => "row"
     :pin => "pin"
+    :reach => "reach"
     :combination(kind) => kind.name
   }
 }
@@ -18,6 +19,7 @@ spec fn spelled(statements: [Statement]) -> [List<List<u8>>] {
 proof fn keyword_is_spelled(statement: Statement) {
   claim begins_with(statement.line(), "row") == (statement.keyword is :row)
   claim begins_with(statement.line(), "pin") == (statement.keyword is :pin)
+  claim begins_with(statement.line(), "reach") == (statement.keyword is :reach)
   claim lists_combination(statement.line()) == (statement.keyword is :combination(_))
 }
 
@@ -26,6 +28,13 @@ proof fn rows_are_spelled(statements: [Statement]) {
     == spelled(statements).filter(line => begins_with(line, "row"))
 
   if statements.last() is some(last) { rows_are_spelled(statements[..statements.size - 1]) }
+}
+
+proof fn reaches_are_spelled(statements: [Statement]) {
+  claim spelled(statements.filter(statement => statement.keyword is :reach))
+    == spelled(statements).filter(line => begins_with(line, "reach"))
+
+  if statements.last() is some(last) { reaches_are_spelled(statements[..statements.size - 1]) }
 }
 
 // Whether the keyboard has just the keys that come before this crossing, in reading order.
