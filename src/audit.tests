@@ -42,6 +42,10 @@ fn Grid.keeps_working(self, before: Grid, listings: [Listing]) -> Bool {
   @working_essentials(worked) == worked
 }
 
+fn Grid.is_within_reach(self, given: Description) -> Bool {
+  @keys().all(key => drawn.can_reach(given.regions, @name_at(key), key.row, key.column))
+}
+
 // Essential listings come first, then the heaviest, and then the first that was listed.
 fn Grid.troubled(self, listings: [Listing]) -> List<Listing> {
   var ordered = List<Listing>()
@@ -194,7 +198,7 @@ fn Reader.check_swap(edit self, given: Description, before: Grid, number: Int) -
   was_troubled = before.troubled(given.listings)
   troubled = after.troubled(given.listings)
   broken = troubled.filter(listing => not before.troubles(listing))
-  expect not given.pins.has(first) and not given.pins.has(second)
+  expect not given.pins.has(first) and not given.pins.has(second) and after.is_within_reach(given)
   expect essential_count(broken) == 0 and after.keeps_working(before, given.listings)
   expect gain(was_troubled, troubled) > (0, 0)
   expect gain(was_troubled, troubled) == gains(given, before).max()
@@ -224,7 +228,7 @@ fn gain(was_troubled: [Listing], troubled: [Listing]) -> (Int, i128) {
   )
 }
 
-// The gain of each swap that moves no pinned key and breaks no essential shortcut.
+// The gain of each swap that keeps to the pins and the reach, and breaks no essential shortcut.
 fn gains(given: Description, grid: Grid) -> List<(Int, i128)> {
   was_troubled = grid.troubled(given.listings)
   movable = grid.keys().map(key => grid.name_at(key)).filter(name => not given.pins.has(name))
@@ -232,7 +236,10 @@ fn gains(given: Description, grid: Grid) -> List<(Int, i128)> {
   for at, first in movable {
     for second in movable[..at] {
       after = grid.swapped(first, second)
-      if not after.keeps_working(grid, given.listings) { continue }
+      if not after.is_within_reach(given) or not after.keeps_working(grid, given.listings) {
+        continue
+      }
+
       troubled = after.troubled(given.listings)
       if troubled.all(listing => listing.kind != "essential" or was_troubled.has(listing)) {
         found.push(gain(was_troubled, troubled))

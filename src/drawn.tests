@@ -4,11 +4,20 @@ import random
 
 pub data Listing { kind: Text, weight: Int, names: List<Text> }
 
+// A reach line, with its wires written out.
+pub data Region { rows: List<Int>, columns: List<Int>, names: List<Text> }
+
 pub data Description {
   grid: List<List<Text>>,  // the rows, with -- at an empty crossing
   pins: List<Text>,
+  regions: List<Region>,
   listings: List<Listing>,
   text: Text,
+}
+
+pub fn can_reach(regions: [Region], name: Str, row: Int, column: Int) -> Bool {
+  own = regions.filter(region => region.names.has(name))
+  own.is_empty() or own.any(region => region.rows.has(row) and region.columns.has(column))
 }
 
 // Many of these look like one another, or like the words of a description or a report.
@@ -32,9 +41,11 @@ pub fn description(seed: u64) -> Description {
     )
   }
 
+  (regions, reach_lines) = draw_reach(edit rng, grid, names)
   lines = interleave(edit rng, [
     grid.map(row => "row {row.join(" ")}"),
     pin_lines.map(pinned => "pin {pinned.join(" ")}"),
+    reach_lines,
     listings.map(listing => "{listing.kind} {listing.weight} {listing.names.join(" ")}"),
     rng.sample(["", " ", "# pin A", "#row A B", "# essential 1 A"], rng.below(4))
       .map(line => copy line),
@@ -43,6 +54,7 @@ pub fn description(seed: u64) -> Description {
   Description {
     grid,
     pins: pin_lines.flat_map(pinned => pinned),
+    regions,
     listings,
     text: draw_text(edit rng, lines),
   }
@@ -60,6 +72,47 @@ fn draw_grid(edit rng: random.Rng) -> List<List<Text>> {
   cells.grow_to(size, "--")
   rng.shuffle(edit cells)
   cells.chunks(column_count).map(row => copy row)
+}
+
+// Half of the descriptions have no reach lines.
+fn draw_reach(
+  edit rng: random.Rng,
+  grid: [List<Text>],
+  names: [Text],
+) -> (List<Region>, List<Text>) {
+  var regions = List<Region>(), lines = List<Text>()
+  for _ in 0..[0, 0, 0, 1, 2, 4][rng.below(6)] {
+    (rows, row_list) = draw_wires(edit rng, grid.size)
+    (columns, column_list) = draw_wires(edit rng, grid[0].size)
+    limited = rng.sample(names, 1 + rng.below(names.size))
+    lines.push("reach {row_list} {column_list} {limited.join(" ")}")
+    regions.push(Region { rows, columns, names: limited })
+  }
+
+  // Each key has to start within its reach.
+  for row, cells in grid {
+    for column, name in cells {
+      if can_reach(regions, name, row, column) { continue }
+      lines.push("reach {row} {column} {name}")
+      regions.push(Region { rows: [row], columns: [column], names: [name] })
+    }
+  }
+
+  (regions, lines)
+}
+
+fn draw_wires(edit rng: random.Rng, wire_count: Int) -> (List<Int>, Text) {
+  if rng.chance(0.3) { return (List.filled_by(wire_count, wire => wire), "*") }
+
+  var wires = List<Int>(), items = List<Text>()
+  for _ in 0..=rng.below(2) {
+    first = rng.below(wire_count)
+    last = first + rng.below(wire_count - first)
+    for wire in first..=last { wires.push(wire) }
+    items.push(if first == last and rng.chance(0.8) { "{first}" } else { "{first}-{last}" })
+  }
+
+  (wires, items.join(","))
 }
 
 // Small weights make ties common, and the largest add up to more than an Int holds.

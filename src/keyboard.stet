@@ -1,6 +1,6 @@
 // What the developer supplies: named keys on a matrix, and the combinations that matter.
 import ./matrix { Crossing, Matrix, are_distinct }
-import ./reach { Reach, are_within }
+import ./reach { Reach, allows, are_within }
 
 // A key's index in `names`, which is also the index in the matrix of the crossing where it starts.
 pub type KeyId = Size
@@ -38,6 +38,10 @@ pub fn Keyboard.add_key(edit self, name: Str, crossing: Crossing) {
 pub fn Keyboard.find(self, name: Str) -> KeyId? { @names.find_where(each => each == name) }
 
 pub fn Keyboard.pin(edit self, keys: [KeyId]) { @pinned.extend(keys) }
+
+pub fn Keyboard.can_place(self, key: KeyId, crossing: Crossing) -> Bool {
+  not @pinned.has(key) and allows(@reaches, key, crossing)
+}
 
 // They're set all at once, since a key may start within just one of its reaches.
 pub fn Keyboard.set_reaches(edit self, take reaches: List<Reach>) {

@@ -2,6 +2,7 @@
 import ./ambiguity { has_phantom, is_ambiguous, is_clean, reads_as_held }
 import ./keyboard { Combination, KeyId, Keyboard }
 import ./matrix { Crossing, are_distinct }
+import ./reach { are_within }
 
 // The crossing of each key, by its KeyId.
 pub type Layout { pub readonly crossings: List<Crossing> }
@@ -10,6 +11,10 @@ pub type Layout { pub readonly crossings: List<Crossing> }
 // Whether every key is on one of the crossings that had a key to begin with.
 pub spec fn Layout.fits(self, keyboard: Keyboard) -> Bool {
   @crossings.size == keyboard.names.size and keyboard.matrix.has_all(@crossings)
+}
+
+pub spec fn Layout.is_within_reach(self, keyboard: Keyboard) -> Bool {
+  are_within(keyboard.reaches, @crossings)
 }
 
 pub spec fn Layout.keeps_clean(self, keyboard: Keyboard, combination: Combination) -> Bool {
@@ -25,6 +30,7 @@ pub spec fn Layout.reads_right(self, keyboard: Keyboard, combination: Combinatio
 // Returns the layout that the developer gave.
 pub fn Layout.new(keyboard: Keyboard) -> Layout {
   claim result.fits(keyboard), result.crossings == keyboard.matrix.keys
+  claim result.is_within_reach(keyboard)
 
   Layout { crossings: keyboard.matrix.keys }
 }

@@ -9,11 +9,14 @@ import ./report
 //
 // row Ctrl Shift -- C    the keys on a row wire, with -- at an empty crossing
 // pin Ctrl               keys that mustn't move
+// reach 0,4-6 * C T      the rows and columns where keys may go, with * for all
 // essential 90 Ctrl C    a weight and keys, for a shortcut that mustn't break
 // shortcut 40 Ctrl T     any other shortcut
 // typing 5 T H E         keys that overlap in fast typing
 //
 // FILE, or else standard input, describes the keyboard in lines like those.
+// Wires count from 0. A key may go wherever one of its reach lines allows,
+// or anywhere if it has none.
 data Options {
   file: cli.FileOrDash?,
   max_swaps: Size?,  // suggest at most this many swaps

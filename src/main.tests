@@ -4,6 +4,8 @@ import ./drawn
 
 const small: Str = embed "../examples/small.txt"
 const small_report: Str = embed "../examples/small.out"
+const reach: Str = embed "../examples/reach.txt"
+const reach_report: Str = embed "../examples/reach.out"
 
 fn with_tool(scene: fn()) {
   scenarios.run(main, autostart: false, files: [("small.txt", small)], scene)
@@ -44,6 +46,22 @@ test "drawn descriptions lead to every kind of line" with scenarios {
       "No single", "The search stopped", "Every listed",
     ] {
       expect reports.any(report => report.contains("\n{start}"))
+    }
+  })
+}
+
+test "swaps keep each key within its reach" with scenarios {
+  with_tool(() => {
+    expect run_command("", input: reach) == CommandResult { stdout: reach_report }
+  })
+}
+
+test "a key that starts outside its reach is a mistake" with scenarios {
+  with_tool(() => {
+    input = "row Ctrl Alt --\nrow Shift Del --\nreach 0 * Ctrl Shift\nreach 1 1-2 Shift\n"
+    expect run_command("", input) == CommandResult {
+      exit_code: 1,
+      stderr: "phantom-keys: line 3: 'Shift' starts at row 1, column 0, which is outside its reach\n",
     }
   })
 }

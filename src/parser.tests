@@ -56,6 +56,19 @@ test "reads every key, pin and combination of a drawn description, and no more" 
   })
 }
 
+test "reads where each key of a drawn description may go" (seed: u64) {
+  given = drawn.description(seed)
+  keyboard = parse(given.text)
+  for key, name in keyboard.names {
+    for row, cells in given.grid {
+      for column in 0..cells.size {
+        expect allows(keyboard.reaches, key, Crossing { row, column })
+          == drawn.can_reach(given.regions, name, row, column)
+      }
+    }
+  }
+}
+
 test "says what's wrong with a grid" {
   expect complaint("") == "the grid has no keys: add a line such as 'row Esc Q W'"
   expect parse(each("row", "row -- --")) fails Mistake { problem: :empty_grid, .. }
@@ -170,7 +183,7 @@ test "nothing that can't be seen adds, moves or loses a key, unless it's refused
   intended = parse(text)
   for lookalike in lookalikes {
     keyboard = parse(lookalike) catch _ { continue }
-    expect keyboard.matrix == intended.matrix
+    expect keyboard.matrix == intended.matrix and keyboard.reaches == intended.reaches
     expect keyboard.pinned == intended.pinned and keyboard.combinations == intended.combinations
   }
 }

@@ -53,6 +53,7 @@ pub spec fn improves(keyboard: Keyboard, before: Layout, after: Layout) -> Bool 
 pub spec fn Swap.is_good_after(self, keyboard: Keyboard, before: Layout) -> Bool {
   @layout.is_swap_of(before, @first, @second)
     and @layout.fits(keyboard)
+    and @layout.is_within_reach(keyboard)
     and keeps_pins(keyboard, before, @layout)
     and improves(keyboard, before, @layout)
 }
@@ -90,7 +91,7 @@ pub spec fn Swap.is_best_after(self, keyboard: Keyboard, before: Layout) -> Bool
 
 // Returns swaps to make in order, starting from `start`.
 pub fn suggest(keyboard: Keyboard, start: Layout, max_swaps: Size?) -> List<Swap> {
-  proved require start.fits(keyboard)
+  proved require start.fits(keyboard), start.is_within_reach(keyboard)
   claim is_good_sequence(keyboard, start, result)
   claim every at, swap in result {
     swap.is_best_after(keyboard, layout_before(start, result, at))
@@ -111,9 +112,13 @@ pub fn suggest(keyboard: Keyboard, start: Layout, max_swaps: Size?) -> List<Swap
     every earlier in result[..at] { keeps_essentials(keyboard, earlier.layout, swap.layout) }
   }
 
+  // And every key is within its reach.
+  claim every swap in result { swap.layout.is_within_reach(keyboard) }
+
   var swaps = List<Swap>(), layout = start
   while swaps.size != max_swaps {
     invariant layout == layout_before(start, swaps, swaps.size), layout.fits(keyboard)
+    invariant layout.is_within_reach(keyboard)
     invariant every earlier in swaps { keeps_essentials(keyboard, earlier.layout, layout) }
     decreases (essentials_to_gain(keyboard, layout), weight_to_gain(keyboard, layout))
 
@@ -136,7 +141,7 @@ pub spec fn is_good_sequence(keyboard: Keyboard, start: Layout, swaps: [Swap]) -
 }
 
 fn best_swap(keyboard: Keyboard, before: Layout) -> Swap? {
-  proved require before.fits(keyboard)
+  proved require before.fits(keyboard), before.is_within_reach(keyboard)
   claim if result is some(swap) { swap.is_good_after(keyboard, before) }
   claim if result is some(swap) { swap.is_best_after(keyboard, before) }
   claim if result is none { has_no_good_swap(keyboard, before) }
@@ -149,7 +154,8 @@ fn best_swap(keyboard: Keyboard, before: Layout) -> Swap? {
     for second in first + 1..keyboard.names.size {
       invariant is_best_until(keyboard, before, best, best_gain, (first, second))
 
-      if keyboard.pinned.has(first) or keyboard.pinned.has(second) { continue }
+      if not keyboard.can_place(first, before.crossings[second]) { continue }
+      if not keyboard.can_place(second, before.crossings[first]) { continue }
       swap = Swap { first, second, layout: before.swapped(first, second) }
       proof reversed_swap_is_alike(keyboard, before, swap)
       gain = gain_of(keyboard, swap, before, was_troubled) else continue

@@ -37,6 +37,20 @@ test "a pinned key stays, even if an essential shortcut needs it to move" {
   expect suggestions(dilemma + "essential 1 A B D\npin {each("C", "D")}") == []
 }
 
+test "reach limits both keys of a swap, and any one of a key's lines may allow it" {
+  (home, away) = each(("reach 0 2 C", "reach 1 0 C"), ("reach 1 0 D", "reach 0 2 D"))
+  expect suggestions(dilemma + "essential 1 A B D\n{home}") == []
+  expect suggestions(dilemma + "essential 1 A B D\n{home}\n{away}") == ["CD"]
+}
+
+test "two reach lines don't allow the rows of one with the columns of the other" {
+  expect suggestions(dilemma + "essential 1 A B D\nreach 0 * C\nreach 1 1-2 C") == []
+}
+
+test "a pinned key stays, even if it has a reach" {
+  expect suggestions(dilemma + "essential 1 A B D\npin C\nreach * * C") == []
+}
+
 test "of equally good swaps, the one that moves less used keys is taken" {
   description = "row A B C\nrow D E F\npin A B E\nshortcut 2 A B D\n"
   expect suggestions(description) == ["CD"]
