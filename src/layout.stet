@@ -1,78 +1,78 @@
 // Where each key is, and how much trouble that gives the listed combinations.
 import ./ambiguity { has_phantom, is_ambiguous, is_clean, reads_as_held }
 import ./keyboard { Combination, KeyId, Keyboard }
-import ./matrix { Crossing, are_distinct }
+import ./matrix { Crossing, Matrix }
 import ./reach { are_within }
 
-// The crossing of each key, by its KeyId.
-pub type Layout { pub readonly crossings: List<Crossing> }
-  claim are_distinct(@crossings)
+// The grid as it stands. `matrix.keys` has the crossing of each key, by its KeyId.
+pub type Layout { pub readonly matrix: Matrix }
 
-// Whether every key is on one of the crossings that had a key to begin with.
+// Whether it has all of the keyboard's keys, on the same wires.
 pub spec fn Layout.fits(self, keyboard: Keyboard) -> Bool {
-  @crossings.size == keyboard.names.size and keyboard.matrix.has_all(@crossings)
+  @matrix.keys.size == keyboard.names.size and @matrix.has_wires_of(keyboard.matrix)
 }
 
 pub spec fn Layout.is_within_reach(self, keyboard: Keyboard) -> Bool {
-  are_within(keyboard.reaches, @crossings)
+  are_within(keyboard.reaches, @matrix.keys)
 }
 
-pub spec fn Layout.keeps_clean(self, keyboard: Keyboard, combination: Combination) -> Bool {
-  combination.is_among(@crossings.size)
-    and is_clean(keyboard.matrix, combination.keys.map(key => @crossings[key]))
+pub spec fn Layout.keeps_clean(self, combination: Combination) -> Bool {
+  combination.is_among(@matrix.keys.size)
+    and is_clean(@matrix, combination.keys.map(key => @matrix.keys[key]))
 }
 
-pub spec fn Layout.reads_right(self, keyboard: Keyboard, combination: Combination) -> Bool {
-  combination.is_among(@crossings.size)
-    and reads_as_held(keyboard.matrix, combination.keys.map(key => @crossings[key]))
+pub spec fn Layout.reads_right(self, combination: Combination) -> Bool {
+  combination.is_among(@matrix.keys.size)
+    and reads_as_held(@matrix, combination.keys.map(key => @matrix.keys[key]))
 }
 
 // Returns the layout that the developer gave.
 pub fn Layout.new(keyboard: Keyboard) -> Layout {
-  claim result.fits(keyboard), result.crossings == keyboard.matrix.keys
+  claim result.fits(keyboard), result.matrix == keyboard.matrix
   claim result.is_within_reach(keyboard)
 
-  Layout { crossings: keyboard.matrix.keys }
+  Layout { matrix: keyboard.matrix }
 }
 
 pub spec fn Layout.is_swap_of(self, before: Layout, first: KeyId, second: KeyId) -> Bool {
-  was = before.crossings
+  was = before.matrix.keys
   first < was.size
     and second < was.size
-    and @crossings == was.with_item_at(first, was[second]).with_item_at(second, was[first])
+    and @matrix.has_wires_of(before.matrix)
+    and @matrix.keys == was.with_item_at(first, was[second]).with_item_at(second, was[first])
 }
 
 pub fn Layout.swapped(self, first: KeyId, second: KeyId) -> Layout {
   claim result.is_swap_of(self, first, second)
 
-  var crossings = @crossings
-  crossings.swap(first, second)
-  Layout { crossings }
+  var matrix = @matrix
+  matrix.swap_keys(first, second)
+  Layout { matrix }
 }
 
-pub fn Layout.key_at(self, crossing: Crossing) -> KeyId? { @crossings.find(crossing) }
+pub fn Layout.key_at(self, crossing: Crossing) -> KeyId? { @matrix.keys.find(crossing) }
 
 pub fn Layout.held(self, combination: Combination) -> List<Crossing> {
   // The report's claims call this too, so a slip here would change them along with the report.
   claim result.size == combination.keys.size
-  claim every at, key in combination.keys { @crossings.get(key) == result[at] }
+  claim every at, key in combination.keys { @matrix.keys.get(key) == result[at] }
 
-  combination.keys.map(key => @crossings[key])
+  combination.keys.map(key => @matrix.keys[key])
 }
 
-pub fn Layout.troubles(self, keyboard: Keyboard, combination: Combination) -> Bool {
-  proved require @fits(keyboard), combination.is_among(keyboard.names.size)
-  claim result == not @keeps_clean(keyboard, combination)
-  claim result or @reads_right(keyboard, combination)
+pub fn Layout.troubles(self, combination: Combination) -> Bool {
+  proved require combination.is_among(@matrix.keys.size)
+  claim result == not @keeps_clean(combination)
+  claim result or @reads_right(combination)
 
-  is_ambiguous(keyboard.matrix, @held(combination))
+  is_ambiguous(@matrix, @held(combination))
 }
 
-pub fn Layout.shows_phantom(self, keyboard: Keyboard, combination: Combination) -> Bool {
-  proved require @fits(keyboard), combination.is_among(keyboard.names.size)
-  claim result == not @reads_right(keyboard, combination)
+pub fn Layout.shows_phantom(self, combination: Combination) -> Bool {
+  proved require combination.is_among(@matrix.keys.size)
+  claim result == not @reads_right(combination)
 
-  has_phantom(keyboard.matrix, @held(combination))
+  has_phantom(@matrix, @held(combination))
 }
 
 pub spec fn matters_more(a: Combination, b: Combination) -> Bool {
@@ -92,19 +92,17 @@ pub spec fn ranked(listed: [Combination]) -> [Combination] {
 }
 
 pub spec fn Layout.ranked_troubles(self, keyboard: Keyboard) -> [Combination] {
-  ranked(keyboard.combinations.filter(listed => not @keeps_clean(keyboard, listed)))
+  ranked(keyboard.combinations.filter(listed => not @keeps_clean(listed)))
 }
 
 // Returns the ambiguous combinations, with the essential ones first and then the heaviest.
 pub fn Layout.troubled(self, keyboard: Keyboard) -> List<Combination> {
   proved require @fits(keyboard)
   claim every found in result { keyboard.combinations.has(found) }
-  claim every listed in keyboard.combinations {
-    result.has(listed) == not @keeps_clean(keyboard, listed)
-  }
+  claim every listed in keyboard.combinations { result.has(listed) == not @keeps_clean(listed) }
 
   // A repeated listing counts each time, and those that tie stay in the order they were listed.
-  spec ambiguous = keyboard.combinations.filter(listed => not @keeps_clean(keyboard, listed))
+  spec ambiguous = keyboard.combinations.filter(listed => not @keeps_clean(listed))
   claim is_permutation(result, ambiguous)
   claim result.sorted(matters_more), keeps_ties(result, ambiguous, matters_more)
   claim result == @ranked_troubles(keyboard) by {
@@ -112,6 +110,6 @@ pub fn Layout.troubled(self, keyboard: Keyboard) -> List<Combination> {
   }
 
   keyboard.combinations
-    .filter(combination => @troubles(keyboard, combination))
+    .filter(combination => @troubles(combination))
     .sorted_by(combination => (combination.kind is not :essential, -combination.weight))
 }

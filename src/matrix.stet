@@ -46,6 +46,13 @@ pub fn Matrix.add_key(edit self, key: Crossing) {
   @keys.push(key)
 }
 
+// The same crossings have keys afterward, in another order.
+pub fn Matrix.swap_keys(edit self, first: Size, second: Size) { @keys.swap(first, second) }
+
+pub spec fn Matrix.has_wires_of(self, other: Matrix) -> Bool {
+  @row_count == other.row_count and @column_count == other.column_count
+}
+
 pub spec fn Matrix.has_wire(self, wire: Wire) -> Bool {
   match wire {
     :row(row) => row < @row_count

@@ -57,12 +57,12 @@ fn explanations(keyboard: Keyboard, layout: Layout, troubled: [Combination]) -> 
 
 fn explanation(keyboard: Keyboard, layout: Layout, combination: Combination) -> Text {
   proved require layout.fits(keyboard), combination.is_among(keyboard.names.size)
-  spec bypasses = bypass.find_all(keyboard.matrix, layout.held(combination))
+  spec bypasses = bypass.find_all(layout.matrix, layout.held(combination))
   claim result == wording.explanation(keyboard, layout, combination, bypasses)
 
   var text = "\n{title(keyboard, combination)}\n"
   held = layout.held(combination)
-  for found in bypass.find_all(keyboard.matrix, held) {
+  for found in bypass.find_all(layout.matrix, held) {
     effect = if held.has(found.key) { "masked" } else { "phantom" }
     text.add("  {effect} {name_at(keyboard, layout, found.key)}: {path(keyboard, layout, found)}\n")
   }
@@ -122,8 +122,8 @@ fn step(keyboard: Keyboard, before: Layout, swap: Swap) -> Text {
   claim result == wording.step(keyboard, before, swap)
 
   troubled = swap.layout.troubled(keyboard)
-  fixed = before.troubled(keyboard).filter(listed => not swap.layout.troubles(keyboard, listed))
-  broken = troubled.filter(listed => not before.troubles(keyboard, listed))
+  fixed = before.troubled(keyboard).filter(listed => not swap.layout.troubles(listed))
+  broken = troubled.filter(listed => not before.troubles(listed))
   prove fixed == wording.only_troubled_in(keyboard, before, swap.layout)
   prove broken == wording.only_troubled_in(keyboard, swap.layout, before)
   "Swap {placed(keyboard, before, swap.first)} with {placed(keyboard, before, swap.second)}\n"
@@ -161,17 +161,19 @@ fn grid_cells(keyboard: Keyboard, layout: Layout) -> List<List<Text>> {
   claim wording.is_grid(keyboard, layout, result)
 
   // No key is lost.
-  claim every key, crossing in layout.crossings {
+  claim every key, crossing in layout.matrix.keys {
     result[crossing.row][crossing.column + 1] == keyboard.names[key]
   }
 
   empty_row: List<Text> = List.filled(keyboard.matrix.column_count, parser.empty_crossing)
   var rows = List.filled(keyboard.matrix.row_count, empty_row)
-  for key, crossing in layout.crossings {
+  for key, crossing in layout.matrix.keys {
     invariant every row, cells in rows {
       every column, cell in cells {
-        cell
-          == wording.name(keyboard, layout.crossings[..key].find(Crossing { row, column }) else -1)
+        cell == wording.name(
+          keyboard,
+          layout.matrix.keys[..key].find(Crossing { row, column }) else -1,
+        )
       }
     }
 
@@ -185,7 +187,7 @@ fn grid_cells(keyboard: Keyboard, layout: Layout) -> List<List<Text>> {
 fn placed(keyboard: Keyboard, layout: Layout, key: KeyId) -> Text {
   claim result == wording.placed(keyboard, layout, key)
 
-  crossing = layout.crossings[key]
+  crossing = layout.matrix.keys[key]
   "{keyboard.names[key]} (row {crossing.row}, column {crossing.column})"
 }
 

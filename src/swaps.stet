@@ -20,34 +20,34 @@ type Gain {
 Gain is Ordered
 
 pub spec fn keeps_pins(keyboard: Keyboard, before: Layout, after: Layout) -> Bool {
-  every key in keyboard.pinned { after.crossings.get(key) == before.crossings.get(key) }
+  every key in keyboard.pinned { after.matrix.keys.get(key) == before.matrix.keys.get(key) }
 }
 
 // Whether a combination becomes ambiguous, or stops reading as just its own keys.
-pub spec fn breaks(keyboard: Keyboard, before: Layout, after: Layout, listed: Combination) -> Bool {
-  (before.keeps_clean(keyboard, listed) and not after.keeps_clean(keyboard, listed))
-    or (before.reads_right(keyboard, listed) and not after.reads_right(keyboard, listed))
+pub spec fn breaks(before: Layout, after: Layout, listed: Combination) -> Bool {
+  (before.keeps_clean(listed) and not after.keeps_clean(listed))
+    or (before.reads_right(listed) and not after.reads_right(listed))
 }
 
 pub spec fn keeps_essentials(keyboard: Keyboard, before: Layout, after: Layout) -> Bool {
   every listed in keyboard.combinations {
-    if listed.kind is :essential { not breaks(keyboard, before, after, listed) }
+    if listed.kind is :essential { not breaks(before, after, listed) }
   }
 }
 
-pub spec fn clean_essentials(keyboard: Keyboard, layout: Layout, listed: [Combination]) -> Int {
-  listed.count(each => each.kind is :essential and layout.keeps_clean(keyboard, each))
+pub spec fn clean_essentials(layout: Layout, listed: [Combination]) -> Int {
+  listed.count(each => each.kind is :essential and layout.keeps_clean(each))
 }
 
-pub spec fn clean_weight(keyboard: Keyboard, layout: Layout, listed: [Combination]) -> Int {
-  listed.sum(each => if layout.keeps_clean(keyboard, each) { each.weight } else { 0 })
+pub spec fn clean_weight(layout: Layout, listed: [Combination]) -> Int {
+  listed.sum(each => if layout.keeps_clean(each) { each.weight } else { 0 })
 }
 
 pub spec fn improves(keyboard: Keyboard, before: Layout, after: Layout) -> Bool {
   listed = keyboard.combinations
   keeps_essentials(keyboard, before, after)
-    and (clean_essentials(keyboard, after, listed) > clean_essentials(keyboard, before, listed)
-      or clean_weight(keyboard, after, listed) > clean_weight(keyboard, before, listed))
+    and (clean_essentials(after, listed) > clean_essentials(before, listed)
+      or clean_weight(after, listed) > clean_weight(before, listed))
 }
 
 pub spec fn Swap.is_good_after(self, keyboard: Keyboard, before: Layout) -> Bool {
@@ -71,11 +71,7 @@ pub spec fn Swap.pair(self) -> (Int, Int) { (min(@first, @second), max(@first, @
 
 pub spec fn Swap.merit(self, keyboard: Keyboard) -> (Int, Int, Int) {
   listed = keyboard.combinations
-  (
-    clean_essentials(keyboard, @layout, listed),
-    clean_weight(keyboard, @layout, listed),
-    -@moved_weight(listed),
-  )
+  (clean_essentials(@layout, listed), clean_weight(@layout, listed), -@moved_weight(listed))
 }
 
 pub spec fn Swap.is_no_worse_than(self, keyboard: Keyboard, other: Swap) -> Bool {
@@ -146,7 +142,7 @@ fn best_swap(keyboard: Keyboard, before: Layout) -> Swap? {
   claim if result is some(swap) { swap.is_best_after(keyboard, before) }
   claim if result is none { has_no_good_swap(keyboard, before) }
 
-  was_troubled = keyboard.combinations.map(listed => before.troubles(keyboard, listed))
+  was_troubled = keyboard.combinations.map(listed => before.troubles(listed))
   var best: Swap? = none, best_gain = Gain {}
   for first in 0..keyboard.names.size {
     invariant is_best_until(keyboard, before, best, best_gain, (first, first))
@@ -154,8 +150,8 @@ fn best_swap(keyboard: Keyboard, before: Layout) -> Swap? {
     for second in first + 1..keyboard.names.size {
       invariant is_best_until(keyboard, before, best, best_gain, (first, second))
 
-      if not keyboard.can_place(first, before.crossings[second]) { continue }
-      if not keyboard.can_place(second, before.crossings[first]) { continue }
+      if not keyboard.can_place(first, before.matrix.keys[second]) { continue }
+      if not keyboard.can_place(second, before.matrix.keys[first]) { continue }
       swap = Swap { first, second, layout: before.swapped(first, second) }
       proof reversed_swap_is_alike(keyboard, before, swap)
       gain = gain_of(keyboard, swap, before, was_troubled) else continue
@@ -173,31 +169,30 @@ fn best_swap(keyboard: Keyboard, before: Layout) -> Swap? {
 fn gain_of(keyboard: Keyboard, swap: Swap, before: Layout, was_troubled: [Bool]) -> Gain? {
   proved require before.fits(keyboard)
   proved require swap.layout.fits(keyboard), swap.layout.is_swap_of(before, swap.first, swap.second)
-  proved require was_troubled
-    == keyboard.combinations.map(listed => not before.keeps_clean(keyboard, listed))
+  proved require was_troubled == keyboard.combinations.map(listed => not before.keeps_clean(listed))
   claim (result is not none) == keeps_essentials(keyboard, before, swap.layout)
-  claim if result is some(gain) { gain.measures(keyboard, before, swap, keyboard.combinations) }
+  claim if result is some(gain) { gain.measures(before, swap, keyboard.combinations) }
 
   var gain = Gain {}
   for at, listed in keyboard.combinations {
     invariant every done in keyboard.combinations[..at] {
-      if done.kind is :essential { not breaks(keyboard, before, swap.layout, done) }
+      if done.kind is :essential { not breaks(before, swap.layout, done) }
     }
 
     if not listed.keys.has(swap.first) and not listed.keys.has(swap.second) {
-      prove listed.keys.map(key => swap.layout.crossings[key])
-        == listed.keys.map(key => before.crossings[key])
+      prove listed.keys.map(key => swap.layout.matrix.keys[key])
+        == listed.keys.map(key => before.matrix.keys[key])
       continue
     }
 
     gain.stability -= listed.weight
-    is_troubled = swap.layout.troubles(keyboard, listed)
+    is_troubled = swap.layout.troubles(listed)
     if listed.kind is :essential and is_troubled {
       if not was_troubled[at] { return none }
 
       // If its keys only mask each other, it's troubled but still reads right.
-      had_phantom = before.shows_phantom(keyboard, listed)
-      if not had_phantom and swap.layout.shows_phantom(keyboard, listed) { return none }
+      had_phantom = before.shows_phantom(listed)
+      if not had_phantom and swap.layout.shows_phantom(listed) { return none }
     }
 
     if is_troubled and not was_troubled[at] {

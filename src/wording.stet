@@ -15,7 +15,7 @@ pub spec fn count_row(matrix: Matrix, size: Int) -> [List<u8>] {
 pub spec fn name(keyboard: Keyboard, key: Int) -> [u8] { keyboard.names.get(key) else "--" }
 
 pub spec fn name_at(keyboard: Keyboard, layout: Layout, crossing: Crossing) -> [u8] {
-  name(keyboard, layout.crossings.find(crossing) else -1)
+  name(keyboard, layout.matrix.keys.find(crossing) else -1)
 }
 
 pub spec fn title(keyboard: Keyboard, listed: Combination) -> [u8] {
@@ -44,7 +44,7 @@ pub spec fn bypass_line(
   listed: Combination,
   found: Bypass,
 ) -> [u8] {
-  is_held = any key in listed.keys { layout.crossings.get(key) == found.key }
+  is_held = any key in listed.keys { layout.matrix.keys.get(key) == found.key }
   effect: [u8] = if is_held { "  masked " } else { "  phantom " }
   effect + name_at(keyboard, layout, found.key) + ": " + path(keyboard, layout, found) + "\n"
 }
@@ -86,13 +86,13 @@ pub spec fn titles(keyboard: Keyboard, label: [u8], listed: [Combination]) -> [u
 }
 
 pub spec fn placed(keyboard: Keyboard, layout: Layout, key: KeyId) -> [u8] {
-  crossing = layout.crossings.get(key) else return ""
+  crossing = layout.matrix.keys.get(key) else return ""
   name(keyboard, key) + " (row {crossing.row}, column {crossing.column})"
 }
 
 // The combinations that are troubled in one layout and clean in the other.
 pub spec fn only_troubled_in(keyboard: Keyboard, layout: Layout, other: Layout) -> [Combination] {
-  layout.ranked_troubles(keyboard).filter(listed => other.keeps_clean(keyboard, listed))
+  layout.ranked_troubles(keyboard).filter(listed => other.keeps_clean(listed))
 }
 
 // Every combination that a swap changes is on a "fixes" or a "breaks" line, once for each listing,
@@ -103,8 +103,8 @@ pub proof fn changes_are_told(keyboard: Keyboard, before: Layout, swap: Swap, li
   spec fixed = only_troubled_in(keyboard, before, swap.layout)
   spec broken = only_troubled_in(keyboard, swap.layout, before)
   spec listings = keyboard.combinations.count_of(listed)
-  spec was_clean = before.keeps_clean(keyboard, listed)
-  spec is_clean = swap.layout.keeps_clean(keyboard, listed)
+  spec was_clean = before.keeps_clean(listed)
+  spec is_clean = swap.layout.keeps_clean(listed)
   claim fixed.count_of(listed) == if is_clean and not was_clean { listings } else { 0 }
   claim broken.count_of(listed) == if was_clean and not is_clean { listings } else { 0 }
   claim if listed.kind is :essential { not broken.has(listed) }
@@ -143,7 +143,7 @@ pub spec fn is_grid(keyboard: Keyboard, layout: Layout, rows: [List<Text>]) -> B
 }
 
 pub spec fn is_all_clean(keyboard: Keyboard, layout: Layout) -> Bool {
-  every listed in keyboard.combinations { layout.keeps_clean(keyboard, listed) }
+  every listed in keyboard.combinations { layout.keeps_clean(listed) }
 }
 
 pub spec fn conclusion(keyboard: Keyboard, layout: Layout, is_at_limit: Bool) -> [u8] {

@@ -1,16 +1,9 @@
 part of swaps
 
-spec fn Gain.measures(
-  self,
-  keyboard: Keyboard,
-  before: Layout,
-  swap: Swap,
-  listed: [Combination],
-) -> Bool {
+spec fn Gain.measures(self, before: Layout, swap: Swap, listed: [Combination]) -> Bool {
   after = swap.layout
-  @essentials
-      == clean_essentials(keyboard, after, listed) - clean_essentials(keyboard, before, listed)
-    and @weight == clean_weight(keyboard, after, listed) - clean_weight(keyboard, before, listed)
+  @essentials == clean_essentials(after, listed) - clean_essentials(before, listed)
+    and @weight == clean_weight(after, listed) - clean_weight(before, listed)
     and @stability == -swap.moved_weight(listed)
     and @essentials >= 0
     and @stability <= 0
@@ -27,7 +20,7 @@ spec fn is_best_until(
   is_measured = match best {
     some(found) => found.is_good_after(keyboard, before)
       and found.pair() < next
-      and gain.measures(keyboard, before, found, keyboard.combinations)
+      and gain.measures(before, found, keyboard.combinations)
     none => gain == Gain {}
   }
 
@@ -53,12 +46,12 @@ spec fn essentials_to_gain(keyboard: Keyboard, layout: Layout) -> Int {
   claim result >= 0
 
   listed = keyboard.combinations
-  listed.count(each => each.kind is :essential) - clean_essentials(keyboard, layout, listed)
+  listed.count(each => each.kind is :essential) - clean_essentials(layout, listed)
 }
 
 spec fn weight_to_gain(keyboard: Keyboard, layout: Layout) -> Int {
   claim result >= 0
 
   listed = keyboard.combinations
-  listed.sum(each => each.weight) - clean_weight(keyboard, layout, listed)
+  listed.sum(each => each.weight) - clean_weight(layout, listed)
 }
