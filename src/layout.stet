@@ -50,6 +50,22 @@ pub fn Layout.swapped(self, first: KeyId, second: KeyId) -> Layout {
   Layout { matrix }
 }
 
+pub spec fn Layout.is_move_of(self, before: Layout, key: KeyId, to: Crossing) -> Bool {
+  key < before.matrix.keys.size
+    and before.matrix.is_empty_at(to)
+    and @matrix.has_wires_of(before.matrix)
+    and @matrix.keys == before.matrix.keys.with_item_at(key, to)
+}
+
+pub fn Layout.moved(self, key: KeyId, to: Crossing) -> Layout {
+  proved require @matrix.is_empty_at(to)
+  claim result.is_move_of(self, key, to)
+
+  var matrix = @matrix
+  matrix.move_key(key, to)
+  Layout { matrix }
+}
+
 pub fn Layout.key_at(self, crossing: Crossing) -> KeyId? { @matrix.keys.find(crossing) }
 
 pub fn Layout.held(self, combination: Combination) -> List<Crossing> {

@@ -49,6 +49,16 @@ pub fn Matrix.add_key(edit self, key: Crossing) {
 // The same crossings have keys afterward, in another order.
 pub fn Matrix.swap_keys(edit self, first: Size, second: Size) { @keys.swap(first, second) }
 
+pub fn Matrix.move_key(edit self, key: Size, to: Crossing) {
+  proved require @is_empty_at(to)
+
+  @keys[key] = to
+}
+
+pub spec fn Matrix.is_empty_at(self, crossing: Crossing) -> Bool {
+  crossing.row < @row_count and crossing.column < @column_count and not @keys.has(crossing)
+}
+
 pub spec fn Matrix.has_wires_of(self, other: Matrix) -> Bool {
   @row_count == other.row_count and @column_count == other.column_count
 }

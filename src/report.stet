@@ -6,7 +6,7 @@ import ./keyboard { Combination, KeyId, Keyboard }
 import ./layout { Layout }
 import ./matrix { Crossing, Matrix, Wire }
 import ./parser
-import ./swaps { Swap }
+import ./swaps { Change, Step }
 import ./wording
 
 pub fn counts(matrix: Matrix) -> Text {
@@ -75,7 +75,7 @@ pub fn suggestions(keyboard: Keyboard, max_swaps: Size?) -> Text {
   claim if wording.is_all_clean(keyboard, given) {
     result == "No swaps are needed.\n"
   } else {
-    suggested = swaps.suggest(keyboard, given, max_swaps)
+    suggested = swaps.suggest(keyboard, given, max_swaps, false)
     last = swaps.layout_before(given, suggested, suggested.size)
     result
       == instructions(keyboard, given, suggested)
@@ -85,14 +85,14 @@ pub fn suggestions(keyboard: Keyboard, max_swaps: Size?) -> Text {
   start = Layout(keyboard)
   if start.troubled(keyboard).is_empty() { return "No swaps are needed.\n" }
 
-  plan = swaps.suggest(keyboard, start, max_swaps)
+  plan = swaps.suggest(keyboard, start, max_swaps, may_move: false)
   end = plan.last()?.layout else start
   instructions(keyboard, start, plan)
     + conclusion(keyboard, end, is_at_limit: plan.size == max_swaps)
 }
 
-fn instructions(keyboard: Keyboard, start: Layout, plan: [Swap]) -> Text {
-  proved require start.fits(keyboard), swaps.is_good_sequence(keyboard, start, plan)
+fn instructions(keyboard: Keyboard, start: Layout, plan: [Step]) -> Text {
+  proved require start.fits(keyboard), swaps.is_good_sequence(keyboard, start, plan, false)
   claim if plan.last() is some(last) {
     result
       == wording.steps(keyboard, start, plan)
@@ -106,34 +106,45 @@ fn instructions(keyboard: Keyboard, start: Layout, plan: [Swap]) -> Text {
   if plan.is_empty() { return "" }
 
   var text = "Make these swaps in order. You can stop after any of them.\n\n", layout = start
-  for at, swap in plan {
+  for at, step in plan {
     invariant layout == swaps.layout_before(start, plan, at), layout.fits(keyboard)
     invariant text == wording.steps(keyboard, start, plan[..at])
 
-    text.add("{at + 1}. {step(keyboard, layout, swap)}")
-    layout = swap.layout
+    text.add("{at + 1}. {step_lines(keyboard, layout, step)}")
+    layout = step.layout
   }
 
   text + "The grid after these swaps:\n\n{grid(keyboard, layout)}\n"
 }
 
-fn step(keyboard: Keyboard, before: Layout, swap: Swap) -> Text {
-  proved require before.fits(keyboard), swap.is_good_after(keyboard, before)
-  claim result == wording.step(keyboard, before, swap)
+fn step_lines(keyboard: Keyboard, before: Layout, step: Step) -> Text {
+  proved require before.fits(keyboard), step.is_good_after(keyboard, before, true)
+  claim result == wording.step_lines(keyboard, before, step)
 
-  troubled = swap.layout.troubled(keyboard)
-  fixed = before.troubled(keyboard).filter(listed => not swap.layout.troubles(listed))
+  troubled = step.layout.troubled(keyboard)
+  fixed = before.troubled(keyboard).filter(listed => not step.layout.troubles(listed))
   broken = troubled.filter(listed => not before.troubles(listed))
-  prove fixed == wording.only_troubled_in(keyboard, before, swap.layout)
-  prove broken == wording.only_troubled_in(keyboard, swap.layout, before)
-  "Swap {placed(keyboard, before, swap.first)} with {placed(keyboard, before, swap.second)}\n"
+  prove fixed == wording.only_troubled_in(keyboard, before, step.layout)
+  prove broken == wording.only_troubled_in(keyboard, step.layout, before)
+  action(keyboard, before, step.change)
     + titles(keyboard, "fixes", fixed)
     + titles(keyboard, "breaks", broken)
     + "  now troubled: {summary(keyboard, troubled)}\n\n"
 }
 
+fn action(keyboard: Keyboard, before: Layout, change: Change) -> Text {
+  claim result == wording.action(keyboard, before, change)
+
+  match change {
+    :swap(first, second) =>
+      "Swap {placed(keyboard, before, first)} with {placed(keyboard, before, second)}\n"
+    :move(key, to) => "Move {placed(keyboard, before, key)} to row {to.row}, column {to.column}\n"
+  }
+}
+
 fn conclusion(keyboard: Keyboard, layout: Layout, is_at_limit: Bool) -> Text {
-  proved require layout.fits(keyboard), is_at_limit or swaps.has_no_good_swap(keyboard, layout)
+  proved require layout.fits(keyboard),
+    is_at_limit or swaps.has_no_good_step(keyboard, layout, false)
   claim result == wording.conclusion(keyboard, layout, is_at_limit)
 
   troubled = layout.troubled(keyboard)

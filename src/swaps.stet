@@ -1,20 +1,26 @@
-// Searches for swaps of two keys that protect the listed combinations. It's greedy: it takes the
-// best single swap, and looks again, until none helps.
+// Searches for swaps and moves of keys that protect the listed combinations. It's greedy: it takes
+// the best single step, and looks again, until none helps.
 part proofs/swaps
 
+import ./census
 import ./keyboard { Combination, KeyId, Keyboard }
 import ./layout { Layout }
+import ./matrix { Crossing, Matrix, are_distinct }
 
-// Two keys that trade places, and the layout that results.
-pub data Swap { first: KeyId, second: KeyId, layout: Layout }
+// Two keys trade places, or one goes to an empty crossing.
+pub type Change = swap(first: KeyId, second: KeyId) | move(key: KeyId, to: Crossing)
 
-// Swaps are ranked by these fields, in order.
+// A change, and the layout that results.
+pub data Step { change: Change, layout: Layout }
+
+// Steps are ranked by these fields, in order.
 type Gain {
   essentials: Int = 0,  // how many essential shortcuts it fixes
   weight: i128 = 0,     // the weight that it fixes, less the weight that it breaks
   // Minus the weight of all the combinations that it moves a key of. A key that's used a lot, such
   // as Ctrl, is likely to be in shortcuts that aren't listed too, so it's better left alone.
   stability: i128 = 0,
+  triples: Int = 0,  // how many fewer three-key combinations are ambiguous, on the whole grid
 }
 
 Gain is Ordered
@@ -50,114 +56,194 @@ pub spec fn improves(keyboard: Keyboard, before: Layout, after: Layout) -> Bool 
       or clean_weight(after, listed) > clean_weight(before, listed))
 }
 
-pub spec fn Swap.is_good_after(self, keyboard: Keyboard, before: Layout) -> Bool {
-  @layout.is_swap_of(before, @first, @second)
+pub spec fn Step.follows(self, before: Layout) -> Bool {
+  match @change {
+    :swap(first, second) => @layout.is_swap_of(before, first, second)
+    :move(key, to) => @layout.is_move_of(before, key, to)
+  }
+}
+
+pub spec fn Step.is_good_after(self, keyboard: Keyboard, before: Layout, may_move: Bool) -> Bool {
+  (may_move or @change is :swap(_, _))
+    and @follows(before)
     and @layout.fits(keyboard)
     and @layout.is_within_reach(keyboard)
     and keeps_pins(keyboard, before, @layout)
     and improves(keyboard, before, @layout)
 }
 
-pub spec fn has_no_good_swap(keyboard: Keyboard, layout: Layout) -> Bool {
-  every swap: Swap { not swap.is_good_after(keyboard, layout) }
+pub spec fn has_no_good_step(keyboard: Keyboard, layout: Layout, may_move: Bool) -> Bool {
+  every step: Step { not step.is_good_after(keyboard, layout, may_move) }
 }
 
-pub spec fn Swap.moved_weight(self, listed: [Combination]) -> Int {
-  listed.sum(each => if each.keys.has(@first) or each.keys.has(@second) { each.weight } else { 0 })
+pub spec fn Step.moved_weight(self, listed: [Combination]) -> Int {
+  listed.sum(each => if @moves_a_key_of(each) { each.weight } else { 0 })
 }
 
-// Its keys, in the order of the given grid.
-pub spec fn Swap.pair(self) -> (Int, Int) { (min(@first, @second), max(@first, @second)) }
-
-pub spec fn Swap.merit(self, keyboard: Keyboard) -> (Int, Int, Int) {
-  listed = keyboard.combinations
-  (clean_essentials(@layout, listed), clean_weight(@layout, listed), -@moved_weight(listed))
-}
-
-pub spec fn Swap.is_no_worse_than(self, keyboard: Keyboard, other: Swap) -> Bool {
-  @merit(keyboard) > other.merit(keyboard)
-    or (@merit(keyboard) == other.merit(keyboard) and @pair() <= other.pair())
-}
-
-pub spec fn Swap.is_best_after(self, keyboard: Keyboard, before: Layout) -> Bool {
-  every other: Swap {
-    if other.is_good_after(keyboard, before) { @is_no_worse_than(keyboard, other) }
+pub spec fn Step.moves_a_key_of(self, listed: Combination) -> Bool {
+  match @change {
+    :swap(first, second) => listed.keys.has(first) or listed.keys.has(second)
+    :move(key, _) => listed.keys.has(key)
   }
 }
 
-// Returns swaps to make in order, starting from `start`.
-pub fn suggest(keyboard: Keyboard, start: Layout, max_swaps: Size?) -> List<Swap> {
+pub spec fn ambiguous_triples(matrix: Matrix) -> Int {
+  census.binomial(matrix.keys.size, 3) - census.clean_count(matrix, [], 0, 3)
+}
+
+// A swap leaves keys on the same crossings, so it changes no count.
+pub spec fn Step.triples_saved(self, before: Layout) -> Int {
+  if @change is :swap(_, _) { return 0 }
+  ambiguous_triples(before.matrix) - ambiguous_triples(@layout.matrix)
+}
+
+pub spec fn Step.merit(self, keyboard: Keyboard, before: Layout) -> (Int, Int, Int, Int) {
+  listed = keyboard.combinations
+  (
+    clean_essentials(@layout, listed),
+    clean_weight(@layout, listed),
+    -@moved_weight(listed),
+    @triples_saved(before),
+  )
+}
+
+// Of steps with equal merit, moves come first. Then they go by the order of their keys in the given
+// grid, and then by where a move goes.
+pub spec fn Step.order(self) -> (Int, Int, Int, Int) {
+  match @change {
+    :move(key, to) => (0, key, to.row, to.column)
+    :swap(first, second) => (1, min(first, second), max(first, second), 0)
+  }
+}
+
+pub spec fn Step.is_no_worse_than(self, keyboard: Keyboard, before: Layout, other: Step) -> Bool {
+  @merit(keyboard, before) > other.merit(keyboard, before)
+    or (@merit(keyboard, before) == other.merit(keyboard, before) and @order() <= other.order())
+}
+
+pub spec fn Step.is_best_after(self, keyboard: Keyboard, before: Layout, may_move: Bool) -> Bool {
+  every other: Step {
+    if other.is_good_after(keyboard, before, may_move) {
+      @is_no_worse_than(keyboard, before, other)
+    }
+  }
+}
+
+// Returns steps to make in order, starting from `start`. They're all swaps, unless `may_move`.
+pub fn suggest(keyboard: Keyboard, start: Layout, max_steps: Size?, may_move: Bool) -> List<Step> {
   proved require start.fits(keyboard), start.is_within_reach(keyboard)
-  claim is_good_sequence(keyboard, start, result)
-  claim every at, swap in result {
-    swap.is_best_after(keyboard, layout_before(start, result, at))
+  claim is_good_sequence(keyboard, start, result, may_move)
+  claim every at, step in result {
+    step.is_best_after(keyboard, layout_before(start, result, at), may_move)
   }
 
   claim terminates
-  claim if max_swaps is some(limit) { result.size <= limit }
-  claim result.size == max_swaps
-    or has_no_good_swap(keyboard, layout_before(start, result, result.size))
+  claim if max_steps is some(limit) { result.size <= limit }
+  claim result.size == max_steps
+    or has_no_good_step(keyboard, layout_before(start, result, result.size), may_move)
 
   // Wherever the developer stops, no pinned key has moved and no essential shortcut has broken.
-  claim every swap in result {
-    keeps_pins(keyboard, start, swap.layout) and keeps_essentials(keyboard, start, swap.layout)
+  claim every step in result {
+    keeps_pins(keyboard, start, step.layout) and keeps_essentials(keyboard, start, step.layout)
   }
 
-  // Nor has one that an earlier swap fixed.
-  claim every at, swap in result {
-    every earlier in result[..at] { keeps_essentials(keyboard, earlier.layout, swap.layout) }
+  // Nor has one that an earlier step fixed.
+  claim every at, step in result {
+    every earlier in result[..at] { keeps_essentials(keyboard, earlier.layout, step.layout) }
   }
 
-  // And every key is within its reach.
-  claim every swap in result { swap.layout.is_within_reach(keyboard) }
+  // And every key is on a crossing of its own, within its reach.
+  claim every step in result {
+    step.layout.fits(keyboard)
+      and are_distinct(step.layout.matrix.keys)
+      and step.layout.is_within_reach(keyboard)
+  }
 
-  var swaps = List<Swap>(), layout = start
-  while swaps.size != max_swaps {
-    invariant layout == layout_before(start, swaps, swaps.size), layout.fits(keyboard)
+  var steps = List<Step>(), layout = start
+  while steps.size != max_steps {
+    invariant layout == layout_before(start, steps, steps.size), layout.fits(keyboard)
     invariant layout.is_within_reach(keyboard)
-    invariant every earlier in swaps { keeps_essentials(keyboard, earlier.layout, layout) }
+    invariant every earlier in steps { keeps_essentials(keyboard, earlier.layout, layout) }
     decreases (essentials_to_gain(keyboard, layout), weight_to_gain(keyboard, layout))
 
-    swap = best_swap(keyboard, layout) else break
-    layout = swap.layout
-    swaps.push(swap)
+    step = best_step(keyboard, layout, may_move) else break
+    layout = step.layout
+    steps.push(step)
   }
 
-  swaps
+  steps
 }
 
-pub spec fn layout_before(start: Layout, swaps: [Swap], at: Int) -> Layout {
-  swaps.get(at - 1)?.layout else start
+pub spec fn layout_before(start: Layout, steps: [Step], at: Int) -> Layout {
+  steps.get(at - 1)?.layout else start
 }
 
-pub spec fn is_good_sequence(keyboard: Keyboard, start: Layout, swaps: [Swap]) -> Bool {
-  every at, swap in swaps {
-    swap.is_good_after(keyboard, layout_before(start, swaps, at))
+pub spec fn is_good_sequence(
+  keyboard: Keyboard,
+  start: Layout,
+  steps: [Step],
+  may_move: Bool,
+) -> Bool {
+  every at, step in steps {
+    step.is_good_after(keyboard, layout_before(start, steps, at), may_move)
   }
 }
 
-fn best_swap(keyboard: Keyboard, before: Layout) -> Swap? {
+// The best step so far. Steps are tried in their `order`, so a later one has to gain more.
+type Best { step: Step? = none, gain: Gain = Gain {} }
+
+fn best_step(keyboard: Keyboard, before: Layout, may_move: Bool) -> Step? {
   proved require before.fits(keyboard), before.is_within_reach(keyboard)
-  claim if result is some(swap) { swap.is_good_after(keyboard, before) }
-  claim if result is some(swap) { swap.is_best_after(keyboard, before) }
-  claim if result is none { has_no_good_swap(keyboard, before) }
+  claim if result is some(step) { step.is_good_after(keyboard, before, may_move) }
+  claim if result is some(step) { step.is_best_after(keyboard, before, may_move) }
+  claim if result is none { has_no_good_step(keyboard, before, may_move) }
 
   was_troubled = keyboard.combinations.map(listed => before.troubles(listed))
-  var best: Swap? = none, best_gain = Gain {}
+  var best = if may_move { best_move(keyboard, before, was_troubled) } else { Best {} }
   for first in 0..keyboard.names.size {
-    invariant is_best_until(keyboard, before, best, best_gain, (first, first))
+    invariant best.is_best_until(keyboard, before, may_move, (1, first, first, 0))
 
     for second in first + 1..keyboard.names.size {
-      invariant is_best_until(keyboard, before, best, best_gain, (first, second))
+      invariant best.is_best_until(keyboard, before, may_move, (1, first, second, 0))
 
       if not keyboard.can_place(first, before.matrix.keys[second]) { continue }
       if not keyboard.can_place(second, before.matrix.keys[first]) { continue }
-      swap = Swap { first, second, layout: before.swapped(first, second) }
-      proof reversed_swap_is_alike(keyboard, before, swap)
-      gain = gain_of(keyboard, swap, before, was_troubled) else continue
-      if gain > best_gain {
-        best = swap
-        best_gain = gain
+      step = Step { change: :swap(first, second), layout: before.swapped(first, second) }
+      proof same_order_is_alike(keyboard, before, step)
+      gain = gain_of(keyboard, step, before, was_troubled) else continue
+      if gain > best.gain { best = Best { step, gain } }
+    }
+  }
+
+  best.step
+}
+
+fn best_move(keyboard: Keyboard, before: Layout, was_troubled: [Bool]) -> Best {
+  proved require before.fits(keyboard), before.is_within_reach(keyboard)
+  proved require was_troubled == keyboard.combinations.map(listed => not before.keeps_clean(listed))
+  claim result.is_best_until(keyboard, before, true, (1, 0, 0, 0))
+
+  triples_before = census.count(before.matrix, 3).ambiguous
+  var best = Best {}
+  for key in 0..keyboard.names.size {
+    invariant best.is_best_until(keyboard, before, true, (0, key, 0, 0))
+
+    for row in 0..before.matrix.row_count {
+      invariant best.is_best_until(keyboard, before, true, (0, key, row, 0))
+
+      for column in 0..before.matrix.column_count {
+        invariant best.is_best_until(keyboard, before, true, (0, key, row, column))
+
+        to = Crossing { row, column }
+        if before.matrix.keys.has(to) or not keyboard.can_place(key, to) { continue }
+        step = Step { change: :move(key, to), layout: before.moved(key, to) }
+        proof same_order_is_alike(keyboard, before, step)
+        var gain = gain_of(keyboard, step, before, was_troubled) else continue
+
+        // Triples only break ties, and are slow to count.
+        if gain <= Gain {} or gain < Gain { ..best.gain, triples: 0 } { continue }
+        gain.triples = triples_before - census.count(step.layout.matrix, 3).ambiguous
+        if gain > best.gain { best = Best { step, gain } }
       }
     }
   }
@@ -165,34 +251,38 @@ fn best_swap(keyboard: Keyboard, before: Layout) -> Swap? {
   best
 }
 
-// Returns none if the swap breaks an essential shortcut.
-fn gain_of(keyboard: Keyboard, swap: Swap, before: Layout, was_troubled: [Bool]) -> Gain? {
-  proved require before.fits(keyboard)
-  proved require swap.layout.fits(keyboard), swap.layout.is_swap_of(before, swap.first, swap.second)
+// Returns none if the step breaks an essential shortcut. It leaves the triples to its caller.
+fn gain_of(keyboard: Keyboard, step: Step, before: Layout, was_troubled: [Bool]) -> Gain? {
+  proved require before.fits(keyboard), step.layout.fits(keyboard), step.follows(before)
   proved require was_troubled == keyboard.combinations.map(listed => not before.keeps_clean(listed))
-  claim (result is not none) == keeps_essentials(keyboard, before, swap.layout)
-  claim if result is some(gain) { gain.measures(before, swap, keyboard.combinations) }
+  claim (result is not none) == keeps_essentials(keyboard, before, step.layout)
+  claim if result is some(gain) {
+    gain.measures(before, step, keyboard.combinations) and gain.triples == 0
+  }
 
   var gain = Gain {}
   for at, listed in keyboard.combinations {
     invariant every done in keyboard.combinations[..at] {
-      if done.kind is :essential { not breaks(before, swap.layout, done) }
+      if done.kind is :essential { not breaks(before, step.layout, done) }
     }
 
-    if not listed.keys.has(swap.first) and not listed.keys.has(swap.second) {
-      prove listed.keys.map(key => swap.layout.matrix.keys[key])
-        == listed.keys.map(key => before.matrix.keys[key])
-      continue
+    match step.change {
+      :swap(first, second) => {
+        if not listed.keys.has(first) and not listed.keys.has(second) { continue }
+        gain.stability -= listed.weight
+      }
+
+      // A move can add or remove a phantom for any combination.
+      :move(key, _) => if listed.keys.has(key) { gain.stability -= listed.weight }
     }
 
-    gain.stability -= listed.weight
-    is_troubled = swap.layout.troubles(listed)
+    is_troubled = step.layout.troubles(listed)
     if listed.kind is :essential and is_troubled {
       if not was_troubled[at] { return none }
 
       // If its keys only mask each other, it's troubled but still reads right.
       had_phantom = before.shows_phantom(listed)
-      if not had_phantom and swap.layout.shows_phantom(listed) { return none }
+      if not had_phantom and step.layout.shows_phantom(listed) { return none }
     }
 
     if is_troubled and not was_troubled[at] {

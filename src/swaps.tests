@@ -1,14 +1,18 @@
 import random
 import ./keyboard { Kind }
-import ./matrix { Crossing }
 import ./model
 import ./parser { parse }
 
-fn suggestions(description: Str, max_swaps: Size? = none) -> List<Text> {
+// A swap is written as its two keys, and a move as its key, row and column.
+fn suggestions(description: Str, max_swaps: Size? = none, may_move: Bool = false) -> List<Text> {
   keyboard = parse(description)
-  suggest(keyboard, Layout(keyboard), max_swaps)
-    .map(swap => keyboard.names[swap.first] + keyboard.names[swap.second])
+  suggest(keyboard, Layout(keyboard), max_swaps, may_move).map(step => match step.change {
+    :swap(first, second) => keyboard.names[first] + keyboard.names[second]
+    :move(key, to) => "{keyboard.names[key]}{to.row}{to.column}"
+  })
 }
+
+fn with_moves(description: Str) -> List<Text> { suggestions(description, may_move: true) }
 
 // The only swap that's allowed fixes A+B+D and troubles A+B+C.
 const dilemma = "row A B C\nrow D E F\npin A B E F\n"
@@ -62,6 +66,36 @@ test "nothing is suggested with no combinations, or a limit of 0" {
   expect suggestions(dilemma + "essential 1 A B D", max_swaps: 0) == []
 }
 
+const square = "row A B --\nrow C D --\nessential 1 A B C\n"
+
+test "the least used key moves, to the first crossing that it can reach" {
+  expect suggestions(square) == []
+  expect with_moves(square) == ["D02"]
+  expect with_moves(square + "reach 1 * D") == ["D12"]
+  expect with_moves(square + each("pin D", "reach * 0-1 D")) == ["A02"]
+}
+
+// F's only move completes the rectangle of B, D and E.
+test "a move can break a combination that doesn't hold its key, but not an essential one" {
+  description = "row A -- B\nrow C D E\nrow F G H\npin A B C D E G H\ntyping 9 C E H\n"
+  expect with_moves(description + "typing 8 B D E") == ["F01"]
+  expect with_moves(description + each("typing 9 B D E", "essential 1 B D E")) == []
+}
+
+// A, B, D and E mask one another, and with C they connect the empty crossing's wires.
+test "a move doesn't give an essential shortcut its first phantom" {
+  description = "row A B C\nrow D E --\nrow F G H\npin A B C D E G H\ntyping 1 A B G\n"
+  expect with_moves(description + "shortcut 9 A B C D E") == ["F12"]
+  expect with_moves(description + "essential 9 A B C D E") == []
+}
+
+// C's move undoes one rectangle, and makes one with each of the other rows.
+test "a move is taken over an equally good swap, unless it leaves more ambiguous triples" {
+  description = "row A B --\nrow C D E\npin A B D\nreach 0-1 * C\ntyping 1 A B C\n"
+  expect with_moves(description) == ["C02"]
+  expect with_moves(description + "row -- F G\npin F G") == ["CE"]
+}
+
 // Small weights make ties common.
 fn random_description(seed: u64) -> Text {
   var rng = random.new(seed), text = ""
@@ -89,43 +123,70 @@ fn reads_right(places: [Crossing], listed: Combination) -> Bool {
   model.scan(places, listed.keys.map(key => places[key])).size == listed.keys.size
 }
 
-fn score(clean: [Combination], disturbed: [Combination]) -> (Int, Int, Int) {
-  essentials = clean.count(listed => listed.kind is :essential)
-  (essentials, clean.sum(listed => listed.weight), -disturbed.sum(listed => listed.weight))
+fn ambiguous_triples_in(places: [Crossing]) -> Int {
+  model.subsets(places, 3).count(held => held.size == 3 and model.is_ambiguous(places, held))
 }
 
-// Scores every swap from scratch, by scanning.
-fn plain_suggestions(keyboard: Keyboard, places: [Crossing]) -> List<Text> {
+fn score(clean: [Combination]) -> (Int, Int) {
+  (clean.count(listed => listed.kind is :essential), clean.sum(listed => listed.weight))
+}
+
+// Each step's name and the places after it, in the order that breaks the last ties.
+fn all_steps(
+  keyboard: Keyboard,
+  places: [Crossing],
+  may_move: Bool,
+) -> List<(Text, List<Crossing>)> {
+  var moves = List<(Text, List<Crossing>)>(), trades = List<(Text, List<Crossing>)>()
+  for key, name in keyboard.names {
+    for row in 0..keyboard.matrix.row_count {
+      for column in 0..keyboard.matrix.column_count {
+        var moved = copy places
+        moved[key] = Crossing { row, column }
+        if may_move and not places.has(moved[key]) { moves.push(("{name}{row}{column}", moved)) }
+      }
+    }
+
+    for other, other_name in keyboard.names {
+      var moved = copy places
+      moved.swap(key, other)
+      trades.push((name + other_name, moved))
+    }
+  }
+
+  moves + trades
+}
+
+// Scores every step from scratch, by scanning.
+fn plain_suggestions(keyboard: Keyboard, places: [Crossing], may_move: Bool) -> List<Text> {
   clean = clean_in(keyboard, places)
   working = keyboard.combinations.filter(
     listed => listed.kind is :essential and reads_right(places, listed)
   )
-  var best_score = score(clean, []), best: (Text, List<Crossing>)? = none
-  for first, first_name in keyboard.names {
-    for second, second_name in keyboard.names {
-      var moved = copy places
-      moved.swap(first, second)
-      now_clean = clean_in(keyboard, moved)
-      if keyboard.pinned.any(key => moved[key] != places[key]) { continue }
-      if clean.any(listed => listed.kind is :essential and not now_clean.has(listed)) { continue }
-      if working.any(listed => not reads_right(moved, listed)) { continue }
-      disturbed =
-        keyboard.combinations.filter(listed => listed.keys.any(key => moved[key] != places[key]))
-      if score(now_clean, disturbed) > best_score {
-        best_score = score(now_clean, disturbed)
-        best = (first_name + second_name, moved)
-      }
-    }
-  }
+  helpful = all_steps(keyboard, places, may_move).filter(((_, moved)) => {
+    now_clean = clean_in(keyboard, moved)
+    keyboard.pinned.all(key => moved[key] == places[key])
+      and clean.all(listed => listed.kind is not :essential or now_clean.has(listed))
+      and working.all(listed => reads_right(moved, listed))
+      and score(now_clean) > score(clean)
+  })
 
-  (names, next) = best else return []
-  [names] + plain_suggestions(keyboard, next)
+  (name, next) = helpful.min_by(((_, moved)) => {
+    (essentials, weight) = score(clean_in(keyboard, moved))
+    disturbed =
+      keyboard.combinations.filter(listed => listed.keys.any(key => moved[key] != places[key]))
+    (-essentials, -weight, disturbed.sum(listed => listed.weight), ambiguous_triples_in(moved))
+  }) else return []
+
+  [name] + plain_suggestions(keyboard, next, may_move)
 }
 
-test "takes the best allowed swap each time, until none helps" (seed: u64) {
+test "takes the best allowed step each time, until none helps" (seed: u64) {
   description = random_description(seed)
   keyboard = parse(description)
-  expected = plain_suggestions(keyboard, keyboard.matrix.keys)
-  expect suggestions(description) == expected
-  expect suggestions(description, max_swaps: 1) == expected.first_items(1)
+  for may_move in [false, true] {
+    expected = plain_suggestions(keyboard, keyboard.matrix.keys, may_move)
+    expect suggestions(description, none, may_move) == expected
+    expect suggestions(description, 1, may_move) == expected.first_items(1)
+  }
 }

@@ -4,7 +4,7 @@ import ./census
 import ./keyboard { Combination, KeyId, Keyboard }
 import ./layout { Layout }
 import ./matrix { Crossing, Matrix, Wire }
-import ./swaps { Swap }
+import ./swaps { Change, Step }
 
 pub spec fn count_row(matrix: Matrix, size: Int) -> [List<u8>] {
   all = census.binomial(matrix.keys.size, size)
@@ -95,28 +95,36 @@ pub spec fn only_troubled_in(keyboard: Keyboard, layout: Layout, other: Layout) 
   layout.ranked_troubles(keyboard).filter(listed => other.keeps_clean(listed))
 }
 
-// Every combination that a swap changes is on a "fixes" or a "breaks" line, once for each listing,
+// Every combination that a step changes is on a "fixes" or a "breaks" line, once for each listing,
 // and no essential shortcut is ever on a "breaks" line.
-pub proof fn changes_are_told(keyboard: Keyboard, before: Layout, swap: Swap, listed: Combination) {
-  require swap.is_good_after(keyboard, before)
+pub proof fn changes_are_told(keyboard: Keyboard, before: Layout, step: Step, listed: Combination) {
+  require step.is_good_after(keyboard, before, true)
 
-  spec fixed = only_troubled_in(keyboard, before, swap.layout)
-  spec broken = only_troubled_in(keyboard, swap.layout, before)
+  spec fixed = only_troubled_in(keyboard, before, step.layout)
+  spec broken = only_troubled_in(keyboard, step.layout, before)
   spec listings = keyboard.combinations.count_of(listed)
   spec was_clean = before.keeps_clean(listed)
-  spec is_clean = swap.layout.keeps_clean(listed)
+  spec is_clean = step.layout.keeps_clean(listed)
   claim fixed.count_of(listed) == if is_clean and not was_clean { listings } else { 0 }
   claim broken.count_of(listed) == if was_clean and not is_clean { listings } else { 0 }
   claim if listed.kind is :essential { not broken.has(listed) }
 }
 
-pub spec fn step(keyboard: Keyboard, before: Layout, swap: Swap) -> [u8] {
-  after = swap.layout
-  "Swap ".bytes
-    + placed(keyboard, before, swap.first)
-    + " with "
-    + placed(keyboard, before, swap.second)
-    + "\n"
+pub spec fn action(keyboard: Keyboard, before: Layout, change: Change) -> [u8] {
+  match change {
+    :swap(first, second) => "Swap ".bytes
+      + placed(keyboard, before, first)
+      + " with "
+      + placed(keyboard, before, second)
+      + "\n"
+    :move(key, to) =>
+      "Move ".bytes + placed(keyboard, before, key) + " to row {to.row}, column {to.column}\n"
+  }
+}
+
+pub spec fn step_lines(keyboard: Keyboard, before: Layout, step: Step) -> [u8] {
+  after = step.layout
+  action(keyboard, before, step.change)
     + titles(keyboard, "fixes", only_troubled_in(keyboard, before, after))
     + titles(keyboard, "breaks", only_troubled_in(keyboard, after, before))
     + "  now troubled: "
@@ -124,12 +132,12 @@ pub spec fn step(keyboard: Keyboard, before: Layout, swap: Swap) -> [u8] {
     + "\n\n"
 }
 
-pub spec fn steps(keyboard: Keyboard, start: Layout, plan: [Swap]) -> [u8] {
+pub spec fn steps(keyboard: Keyboard, start: Layout, plan: [Step]) -> [u8] {
   last = plan.last() else return "Make these swaps in order. You can stop after any of them.\n\n"
   earlier = plan[..plan.size - 1]
   steps(keyboard, start, earlier)
     + "{plan.size}. "
-    + step(keyboard, earlier.last()?.layout else start, last)
+    + step_lines(keyboard, earlier.last()?.layout else start, last)
 }
 
 pub spec fn is_grid(keyboard: Keyboard, layout: Layout, rows: [List<Text>]) -> Bool {
