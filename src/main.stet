@@ -5,7 +5,7 @@ import ./parser
 import ./report
 
 // Counts the key combinations that a keyboard's wiring can't tell apart,
-// explains each troubled shortcut, and suggests swaps of keys.
+// explains each troubled shortcut, and suggests swaps or moves of keys.
 //
 // row Ctrl Shift -- C    the keys on a row wire, with -- at an empty crossing
 // pin Ctrl               keys that mustn't move
@@ -19,7 +19,8 @@ import ./report
 // or anywhere if it has none.
 data Options {
   file: cli.FileOrDash?,
-  max_swaps: Size?,  // suggest at most this many swaps
+  moves: Bool,       // also suggest moving a key to an empty crossing
+  max_swaps: Size?,  // suggest at most this many swaps and moves
 }
 
 Options is cli.Cli { file as "FILE" }
@@ -37,7 +38,7 @@ fn main() -> u8 {
   sections = [
     report.counts(keyboard.matrix),
     report.troubles(keyboard),
-    report.suggestions(keyboard, options.max_swaps),
+    report.suggestions(keyboard, options.max_swaps, options.moves),
   ]
   io.with_stdout(add => add(sections.join("\n"))) catch e {
     return io.report(3, "phantom-keys: the output is incomplete: {e}")

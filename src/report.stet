@@ -70,51 +70,68 @@ fn explanation(keyboard: Keyboard, layout: Layout, combination: Combination) -> 
   text
 }
 
-pub fn suggestions(keyboard: Keyboard, max_swaps: Size?) -> Text {
+pub fn suggestions(keyboard: Keyboard, max_swaps: Size?, may_move: Bool) -> Text {
   spec given = Layout(keyboard)
   claim if wording.is_all_clean(keyboard, given) {
     result == "No swaps are needed.\n"
   } else {
-    suggested = swaps.suggest(keyboard, given, max_swaps, false)
+    suggested = swaps.suggest(keyboard, given, max_swaps, may_move)
     last = swaps.layout_before(given, suggested, suggested.size)
     result
-      == instructions(keyboard, given, suggested)
-        + conclusion(keyboard, last, suggested.size == max_swaps)
+      == instructions(keyboard, given, suggested, may_move)
+        + conclusion(keyboard, last, suggested.size == max_swaps, may_move)
   }
 
   start = Layout(keyboard)
   if start.troubled(keyboard).is_empty() { return "No swaps are needed.\n" }
 
-  plan = swaps.suggest(keyboard, start, max_swaps, may_move: false)
+  plan = swaps.suggest(keyboard, start, max_swaps, may_move)
   end = plan.last()?.layout else start
-  instructions(keyboard, start, plan)
-    + conclusion(keyboard, end, is_at_limit: plan.size == max_swaps)
+  instructions(keyboard, start, plan, may_move)
+    + conclusion(keyboard, end, is_at_limit: plan.size == max_swaps, may_move: may_move)
 }
 
-fn instructions(keyboard: Keyboard, start: Layout, plan: [Step]) -> Text {
-  proved require start.fits(keyboard), swaps.is_good_sequence(keyboard, start, plan, false)
+fn instructions(keyboard: Keyboard, start: Layout, plan: [Step], may_move: Bool) -> Text {
+  proved require start.fits(keyboard), swaps.is_good_sequence(keyboard, start, plan, may_move)
   claim if plan.last() is some(last) {
     result
-      == wording.steps(keyboard, start, plan)
-        + "The grid after these swaps:\n\n"
+      == wording.steps(keyboard, start, plan, may_move)
+        + wording.grid_heading(may_move)
         + grid(keyboard, last.layout)
         + "\n"
+        + new_counts(last.layout, plan)
   } else {
     result.is_empty()
   }
 
   if plan.is_empty() { return "" }
 
-  var text = "Make these swaps in order. You can stop after any of them.\n\n", layout = start
+  noun = if may_move { "changes" } else { "swaps" }
+  var text = "Make these {noun} in order. You can stop after any of them.\n\n", layout = start
   for at, step in plan {
     invariant layout == swaps.layout_before(start, plan, at), layout.fits(keyboard)
-    invariant text == wording.steps(keyboard, start, plan[..at])
+    invariant text == wording.steps(keyboard, start, plan[..at], may_move)
 
     text.add("{at + 1}. {step_lines(keyboard, layout, step)}")
     layout = step.layout
   }
 
-  text + "The grid after these swaps:\n\n{grid(keyboard, layout)}\n"
+  text + "The grid after these {noun}:\n\n{grid(keyboard, layout)}\n" + new_counts(layout, plan)
+}
+
+// Swaps alone leave the counts as they were.
+fn new_counts(end: Layout, plan: [Step]) -> Text {
+  claim if every step in plan { step.change is :swap(_, _) } {
+    result.is_empty()
+  } else {
+    result
+      == "The counts after these changes:\n\n".bytes
+        + unicode.format_table(count_cells(end.matrix), [:right; 4])
+        + "\n"
+  }
+
+  if plan.all(step => step.change is :swap(_, _)) { return "" }
+  "The counts after these changes:\n\n{unicode.format_table(count_cells(end.matrix), [:right; 4])}\n"
 }
 
 fn step_lines(keyboard: Keyboard, before: Layout, step: Step) -> Text {
@@ -142,16 +159,18 @@ fn action(keyboard: Keyboard, before: Layout, change: Change) -> Text {
   }
 }
 
-fn conclusion(keyboard: Keyboard, layout: Layout, is_at_limit: Bool) -> Text {
+fn conclusion(keyboard: Keyboard, layout: Layout, is_at_limit: Bool, may_move: Bool) -> Text {
   proved require layout.fits(keyboard),
-    is_at_limit or swaps.has_no_good_step(keyboard, layout, false)
-  claim result == wording.conclusion(keyboard, layout, is_at_limit)
+    is_at_limit or swaps.has_no_good_step(keyboard, layout, may_move)
+  claim result == wording.conclusion(keyboard, layout, is_at_limit, may_move)
 
   troubled = layout.troubled(keyboard)
   if troubled.is_empty() { return "Every listed combination is now clean.\n" }
 
   reason = if is_at_limit {
     "The search stopped at --max-swaps"
+  } else if may_move {
+    "No single allowed swap or move improves on that"
   } else {
     "No single allowed swap improves on that"
   }

@@ -61,7 +61,7 @@ test "the largest weights add up" {
 const dilemma = "row A B C\nrow D E F\npin A B E F\nshortcut 2 A B D\ntyping 1 A B C"
 
 test "shows what a swap costs as well as what it fixes" {
-  expect suggestions(parse(dilemma), none) == """
+  expect suggestions(parse(dilemma), none, may_move: false) == """
     Make these swaps in order. You can stop after any of them.
 
     1. Swap C (row 0, column 2) with D (row 1, column 0)
@@ -82,9 +82,10 @@ test "shows what a swap costs as well as what it fixes" {
 
 test "says why there are no swaps" {
   left = "  still troubled: A+B+D (shortcut, weight 2)\n"
-  expect suggestions(parse("row A"), none) == "No swaps are needed.\n"
-  expect suggestions(parse(dilemma), 0) == "The search stopped at --max-swaps.\n{left}"
-  expect suggestions(parse("{dilemma}\npin C"), none)
+  expect suggestions(parse("row A"), none, may_move: false) == "No swaps are needed.\n"
+  expect suggestions(parse(dilemma), 0, may_move: false)
+    == "The search stopped at --max-swaps.\n{left}"
+  expect suggestions(parse("{dilemma}\npin C"), none, may_move: false)
     == "No single allowed swap improves on that.\n{left}"
 }
 
@@ -101,5 +102,6 @@ test "the new grid keeps each character up to U+FFFF that a name may have" {
   }
 
   expect name.char_count() > 60_000
-  expect suggestions(parse(dilemma.replace("F", name)), none).contains("\nrow  C  E  {name}\n")
+  expect suggestions(parse(dilemma.replace("F", name)), none, may_move: false)
+    .contains("\nrow  C  E  {name}\n")
 }

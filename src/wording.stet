@@ -132,10 +132,22 @@ pub spec fn step_lines(keyboard: Keyboard, before: Layout, step: Step) -> [u8] {
     + "\n\n"
 }
 
-pub spec fn steps(keyboard: Keyboard, start: Layout, plan: [Step]) -> [u8] {
-  last = plan.last() else return "Make these swaps in order. You can stop after any of them.\n\n"
+pub spec fn plan_heading(may_move: Bool) -> [u8] {
+  if may_move {
+    return "Make these changes in order. You can stop after any of them.\n\n"
+  }
+
+  "Make these swaps in order. You can stop after any of them.\n\n"
+}
+
+pub spec fn grid_heading(may_move: Bool) -> [u8] {
+  if may_move { "The grid after these changes:\n\n" } else { "The grid after these swaps:\n\n" }
+}
+
+pub spec fn steps(keyboard: Keyboard, start: Layout, plan: [Step], may_move: Bool) -> [u8] {
+  last = plan.last() else return plan_heading(may_move)
   earlier = plan[..plan.size - 1]
-  steps(keyboard, start, earlier)
+  steps(keyboard, start, earlier, may_move)
     + "{plan.size}. "
     + step_lines(keyboard, earlier.last()?.layout else start, last)
 }
@@ -154,10 +166,19 @@ pub spec fn is_all_clean(keyboard: Keyboard, layout: Layout) -> Bool {
   every listed in keyboard.combinations { layout.keeps_clean(listed) }
 }
 
-pub spec fn conclusion(keyboard: Keyboard, layout: Layout, is_at_limit: Bool) -> [u8] {
+pub spec fn conclusion(
+  keyboard: Keyboard,
+  layout: Layout,
+  is_at_limit: Bool,
+  may_move: Bool,
+) -> [u8] {
   if is_all_clean(keyboard, layout) { return "Every listed combination is now clean.\n" }
 
   left = titles(keyboard, "still troubled:", layout.ranked_troubles(keyboard))
   if is_at_limit { return "The search stopped at --max-swaps.\n".bytes + left }
+  if may_move {
+    return "No single allowed swap or move improves on that.\n".bytes + left
+  }
+
   "No single allowed swap improves on that.\n".bytes + left
 }

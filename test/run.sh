@@ -23,6 +23,9 @@ examples=$(dirname "$0")/../examples
 expect_exit 0 "$PROGRAM" "$examples/small.txt"
 diff "$examples/small.out" out
 
+expect_exit 0 "$PROGRAM" --moves "$examples/reach.txt"
+diff "$examples/reach-moves.out" out
+
 printf 'row A B\nrow C\n' > uneven
 expect_exit 1 "$PROGRAM" uneven
 expect_text err 'line 2: this row has 1 crossing'
@@ -35,3 +38,5 @@ expect_text err 'the output is incomplete'
 
 expect_exit 0 "$PROGRAM" --help
 expect_text out usage
+expect_text out 'reach 0,4-6'
+expect_text out 'moving a key to an empty crossing'
