@@ -1,5 +1,5 @@
-// Reads a report as a firmware developer would: traces each path on the grid, and makes each swap
-// by hand. It takes the choice of paths and swaps from the report, checks them against the rules,
+// Reads a report as a firmware developer would: traces each path on the grid, and makes each step
+// by hand. It takes the choice of paths and steps from the report, checks them against the rules,
 // and expects every other word. It uses none of the program's logic.
 import ./drawn { Description, Listing }
 import ./matrix { Crossing }
@@ -7,16 +7,16 @@ import ./model
 
 type Grid { rows: List<List<Text>> }
 
-fn Grid.keys(self) -> List<Crossing> {
-  var keys = List<Crossing>()
+fn Grid.crossings(self) -> List<Crossing> {
+  var crossings = List<Crossing>()
   for row, names in @rows {
-    for column, name in names {
-      if name != "--" { keys.push(Crossing { row, column }) }
-    }
+    for column in 0..names.size { crossings.push(Crossing { row, column }) }
   }
 
-  keys
+  crossings
 }
+
+fn Grid.keys(self) -> List<Crossing> { @crossings().filter(key => @name_at(key) != "--") }
 
 fn Grid.name_at(self, key: Crossing) -> Text { @rows[key.row][key.column] }
 
@@ -40,6 +40,11 @@ fn Grid.working_essentials(self, listings: [Listing]) -> List<Listing> {
 fn Grid.keeps_working(self, before: Grid, listings: [Listing]) -> Bool {
   worked = before.working_essentials(listings)
   @working_essentials(worked) == worked
+}
+
+fn Grid.keeps_pins(self, given: Description) -> Bool {
+  start = Grid { rows: given.grid }
+  given.pins.all(name => @place_of(name) == start.place_of(name))
 }
 
 fn Grid.is_within_reach(self, given: Description) -> Bool {
@@ -95,19 +100,19 @@ fn Reader.expect_titles(edit self, label: Str, listings: [Listing]) {
   @expect_lines(listings.map(listing => "  {label} {title(listing)}"))
 }
 
-pub fn check_report(given: Description, max_swaps: Size?, report: Str) {
+pub fn check_report(given: Description, max_swaps: Size?, may_move: Bool, report: Str) {
   var reader = Reader { lines: report.split('\n').map(line => copy line) }
   grid = Grid { rows: given.grid }
+  wires = "{grid.rows.size.with_noun("row")} and {grid.rows[0].size.with_noun("column")}"
+  reader.expect_lines(["{grid.keys().size.with_noun("key")} on {wires}", ""])
   reader.check_counts(grid)
   reader.check_troubles(grid, given.listings)
-  reader.check_suggestions(given, max_swaps)
+  reader.check_suggestions(given, max_swaps, may_move)
   expect reader.lines == [""]
 }
 
 fn Reader.check_counts(edit self, grid: Grid) {
   keys = grid.keys()
-  wires = "{grid.rows.size.with_noun("row")} and {grid.rows[0].size.with_noun("column")}"
-  @expect_lines(["{keys.size.with_noun("key")} on {wires}", ""])
   @expect_words(["Keys", "held", "Combinations", "Clean", "Ambiguous"])
   all = model.subsets(keys, 5)
   for size in 1..=5 {
@@ -156,52 +161,81 @@ fn check_path(grid: Grid, others: [Crossing], key: Crossing, path: Str) {
   expect model.subsets(others, hop_count - 1).all(fewer => model.scan([key], fewer).is_empty())
 }
 
-fn Reader.check_suggestions(edit self, given: Description, max_swaps: Size?) {
-  var grid = Grid { rows: given.grid }, swap_count = 0
+fn Reader.check_suggestions(edit self, given: Description, max_swaps: Size?, may_move: Bool) {
+  var grid = Grid { rows: given.grid }, step_count = 0, has_moved = false
   if grid.troubled(given.listings).is_empty() { return @expect_lines(["No swaps are needed."]) }
 
   if @lines[0].starts_with("Make") {
-    @expect_lines(["Make these swaps in order. You can stop after any of them.", ""])
-    while swap_count == 0 or @lines[0] != "The grid after these swaps:" {
-      swap_count += 1
-      grid = @check_swap(given, grid, swap_count)
+    noun = if may_move { "changes" } else { "swaps" }
+    @expect_lines(["Make these {noun} in order. You can stop after any of them.", ""])
+    while step_count == 0 or @lines[0] != "The grid after these {noun}:" {
+      step_count += 1
+      after = @check_step(given, may_move, grid, step_count)
+      if after.keys() != grid.keys() { has_moved = true }
+      grid = after
     }
 
-    @expect_lines(["The grid after these swaps:", ""])
+    @expect_lines(["The grid after these {noun}:", ""])
     for names in grid.rows { @expect_words(["row"] + names) }
     @expect_lines([""])
   }
 
-  if max_swaps is some(limit) { expect swap_count <= limit }
+  if has_moved {
+    @expect_lines(["The counts after these changes:", ""])
+    @check_counts(grid)
+  }
+
+  if max_swaps is some(limit) { expect step_count <= limit }
   left = grid.troubled(given.listings)
   if left.is_empty() {
     @expect_lines(["Every listed combination is now clean."])
-  } else if swap_count == max_swaps {
+  } else if step_count == max_swaps {
     @expect_lines(["The search stopped at --max-swaps."])
   } else {
-    @expect_lines(["No single allowed swap improves on that."])
-    expect gains(given, grid).all(gain => gain <= (0, 0))
+    kinds = if may_move { "swap or move" } else { "swap" }
+    @expect_lines(["No single allowed {kinds} improves on that."])
+    expect gains(given, may_move, grid).all(gain => gain <= (0, 0))
   }
 
   @expect_titles("still troubled:", left)
 }
 
-// Returns the grid after the swap.
-fn Reader.check_swap(edit self, given: Description, before: Grid, number: Int) -> Grid {
+// Returns the grid after a line such as "1. Move A (row 0, column 1) to row 2, column 0".
+fn Reader.follow_step(edit self, before: Grid, may_move: Bool, number: Int) -> Grid {
   line = @next()
   words = line.words().list()
-  expect words.size == 13
-  (first, second) = (words[2], words[8])
-  expect line == "{number}. Swap {before.placed(first)} with {before.placed(second)}"
+  expect words.size > 8
+  first = words[2]
+  if may_move and words[1] == "Move" {
+    to = before.crossings().first_where(to => {
+      line == "{number}. Move {before.placed(first)} to row {to.row}, column {to.column}"
+    }) else panic("not a move: {line}")
 
-  after = before.swapped(first, second)
+    expect before.name_at(to) == "--"
+    return before.exchanged(before.place_of(first), to)
+  }
+
+  second = words[8]
+  expect line == "{number}. Swap {before.placed(first)} with {before.placed(second)}"
+  before.exchanged(before.place_of(first), before.place_of(second))
+}
+
+// Returns the grid after the step.
+fn Reader.check_step(
+  edit self,
+  given: Description,
+  may_move: Bool,
+  before: Grid,
+  number: Int,
+) -> Grid {
+  after = @follow_step(before, may_move, number)
   was_troubled = before.troubled(given.listings)
   troubled = after.troubled(given.listings)
   broken = troubled.filter(listing => not before.troubles(listing))
-  expect not given.pins.has(first) and not given.pins.has(second) and after.is_within_reach(given)
+  expect after.keeps_pins(given) and after.is_within_reach(given)
   expect essential_count(broken) == 0 and after.keeps_working(before, given.listings)
   expect gain(was_troubled, troubled) > (0, 0)
-  expect gain(was_troubled, troubled) == gains(given, before).max()
+  expect gain(was_troubled, troubled) == gains(given, may_move, before).max()
 
   @expect_titles("fixes", was_troubled.filter(listing => not after.troubles(listing)))
   @expect_titles("breaks", broken)
@@ -213,11 +247,11 @@ fn Grid.placed(self, name: Str) -> Text {
   "{name} (row {@place_of(name).row}, column {@place_of(name).column})"
 }
 
-fn Grid.swapped(self, first: Str, second: Str) -> Grid {
+// Either crossing may be empty.
+fn Grid.exchanged(self, a: Crossing, b: Crossing) -> Grid {
   var rows = @rows
-  (a, b) = (@place_of(first), @place_of(second))
-  rows[a.row][a.column] = second
-  rows[b.row][b.column] = first
+  rows[a.row][a.column] = @name_at(b)
+  rows[b.row][b.column] = @name_at(a)
   Grid { rows }
 }
 
@@ -228,18 +262,16 @@ fn gain(was_troubled: [Listing], troubled: [Listing]) -> (Int, i128) {
   )
 }
 
-// The gain of each swap that keeps to the pins and the reach, and breaks no essential shortcut.
-fn gains(given: Description, grid: Grid) -> List<(Int, i128)> {
+// The gain of each step that keeps to the pins and the reach, and breaks no essential shortcut.
+fn gains(given: Description, may_move: Bool, grid: Grid) -> List<(Int, i128)> {
   was_troubled = grid.troubled(given.listings)
-  movable = grid.keys().map(key => grid.name_at(key)).filter(name => not given.pins.has(name))
+  places = if may_move { grid.crossings() } else { grid.keys() }
   var found = List<(Int, i128)>()
-  for at, first in movable {
-    for second in movable[..at] {
-      after = grid.swapped(first, second)
-      if not after.is_within_reach(given) or not after.keeps_working(grid, given.listings) {
-        continue
-      }
-
+  for at, first in places {
+    for second in places[..at] {
+      after = grid.exchanged(first, second)
+      if not after.keeps_pins(given) or not after.is_within_reach(given) { continue }
+      if not after.keeps_working(grid, given.listings) { continue }
       troubled = after.troubled(given.listings)
       if troubled.all(listing => listing.kind != "essential" or was_troubled.has(listing)) {
         found.push(gain(was_troubled, troubled))

@@ -20,12 +20,13 @@ test "reports on a file or on standard input" with scenarios {
   })
 }
 
-fn check_drawn(seed: u64, max_swaps: Size?) -> Text {
+fn check_drawn(seed: u64, max_swaps: Size?, may_move: Bool) -> Text {
   given = drawn.description(seed)
-  options = max_swaps.map(limit => "--max-swaps {limit}") else ""
+  var options = max_swaps.map(limit => "--max-swaps {limit}") else ""
+  if may_move { options.add(" --moves") }
   outcome = run_command(options, input: given.text)
   expect outcome.exit_code == 0 and outcome.stderr == ""
-  audit.check_report(given, max_swaps, outcome.stdout)
+  audit.check_report(given, max_swaps, may_move, outcome.stdout)
   outcome.stdout
 }
 
@@ -33,21 +34,37 @@ type SwapLimit = Int where 0 <= it <= 3
 
 test "the report on a drawn description keeps every rule" (seed: u64, limit: SwapLimit?)
     with scenarios {
-  with_tool(() => { _ = check_drawn(seed, limit) })
+  with_tool(() => {
+    for may_move in [false, true] { _ = check_drawn(seed, limit, may_move) }
+  })
 }
 
 // The test above would pass on descriptions that were too easy to need these lines.
 test "drawn descriptions lead to every kind of line" with scenarios {
   set_time_limit(120s)
   with_tool(() => {
-    reports =
-      List.filled_by(150, seed => check_drawn(u64(seed), if seed % 5 == 0 { 1 } else { none }))
+    reports = List.filled_by(
+      150,
+      seed => check_drawn(u64(seed), if seed % 5 == 0 { 1 } else { none }, may_move: false),
+    )
     for start in [
       "  phantom", "  masked", "  fixes", "  breaks", "  still troubled", "3. Swap", "No swaps",
       "No single", "The search stopped", "Every listed",
     ] {
       expect reports.any(report => report.contains("\n{start}"))
     }
+  })
+}
+
+test "drawn descriptions lead to every kind of line with --moves" with scenarios {
+  set_time_limit(120s)
+  with_tool(() => {
+    reports = List.filled_by(150, seed => check_drawn(u64(seed), none, may_move: true))
+    for start in ["1. Swap", "2. Move", "  breaks", "The counts after", "No single", "No swaps"] {
+      expect reports.any(report => report.contains("\n{start}"))
+    }
+
+    expect reports.any(report => report.contains("\n1. Swap") and not report.contains("The counts"))
   })
 }
 
