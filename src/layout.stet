@@ -76,6 +76,14 @@ pub fn Layout.held(self, combination: Combination) -> List<Crossing> {
   combination.keys.map(key => @matrix.keys[key])
 }
 
+// Whether the combination has a key on the crossing's row, and one on its column.
+pub fn Layout.touches_both_wires(self, combination: Combination, crossing: Crossing) -> Bool {
+  proved require combination.is_among(@matrix.keys.size)
+
+  combination.keys.any(key => @matrix.keys[key].row == crossing.row)
+    and combination.keys.any(key => @matrix.keys[key].column == crossing.column)
+}
+
 pub fn Layout.troubles(self, combination: Combination) -> Bool {
   proved require combination.is_among(@matrix.keys.size)
   claim result == not @keeps_clean(combination)

@@ -2,6 +2,7 @@
 // the best single step, and looks again, until none helps.
 part proofs/swaps
 
+import ./ambiguity
 import ./census
 import ./keyboard { Combination, KeyId, Keyboard }
 import ./layout { Layout }
@@ -272,8 +273,14 @@ fn gain_of(keyboard: Keyboard, step: Step, before: Layout, was_troubled: [Bool])
         gain.stability -= listed.weight
       }
 
-      // A move can add or remove a phantom for any combination.
-      :move(key, _) => if listed.keys.has(key) { gain.stability -= listed.weight }
+      :move(key, to) => if listed.keys.has(key) {
+        gain.stability -= listed.weight
+      } else if not before.touches_both_wires(listed, before.matrix.keys[key])
+          and not before.touches_both_wires(listed, to) {
+        // Neither crossing can read as pressed, so it loses no phantom and gains none.
+        proof distant_move_changes_nothing(before, step.layout, key, to, listed)
+        continue
+      }
     }
 
     is_troubled = step.layout.troubles(listed)

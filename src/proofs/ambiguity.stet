@@ -109,3 +109,26 @@ pub proof fn ambiguous_after_one_more(matrix: Matrix, held: [Crossing], key: Cro
   require not is_clean(matrix, held)
   claim not is_clean(matrix, held + [key])
 }
+
+// A wire with no held key on it is connected to no other.
+pub proof fn idle_wire_is_alone(held: [Crossing], wire: Wire) {
+  require every key in held { wire != :row(key.row) and wire != :column(key.column) }
+  claim every other: Wire {
+    connects(held, wire, other) == (other == wire)
+      and connects(held, other, wire) == (other == wire)
+  }
+
+  if not held.is_empty() { idle_wire_is_alone(held[..held.size - 1], wire) }
+}
+
+pub proof fn pressed_key_is_touched(held: [Crossing], key: Crossing) {
+  claim if reads_pressed(held, key) or is_bypassed(held, key) {
+    (any each in held { each.row == key.row }) and any each in held { each.column == key.column }
+  }
+
+  more_keys_press_more(released(held, key), held, key)
+  if every each in held { each.row != key.row } { idle_wire_is_alone(held, :row(key.row)) }
+  if every each in held { each.column != key.column } {
+    idle_wire_is_alone(held, :column(key.column))
+  }
+}

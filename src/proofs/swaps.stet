@@ -43,6 +43,26 @@ proof fn same_order_is_alike(keyboard: Keyboard, before: Layout, tried: Step) {
   }
 }
 
+proof fn distant_move_changes_nothing(
+  before: Layout,
+  after: Layout,
+  key: KeyId,
+  to: Crossing,
+  listed: Combination,
+) {
+  require after.is_move_of(before, key, to)
+  require listed.is_among(before.matrix.keys.size), not listed.keys.has(key)
+  require not before.touches_both_wires(listed, before.matrix.keys[key])
+  require not before.touches_both_wires(listed, to)
+  claim after.keeps_clean(listed) == before.keeps_clean(listed)
+  claim after.reads_right(listed) == before.reads_right(listed)
+
+  held = listed.keys.map(each => before.matrix.keys[each])
+  prove listed.keys.map(each => after.matrix.keys[each]) == held
+  ambiguity.pressed_key_is_touched(held, before.matrix.keys[key])
+  ambiguity.pressed_key_is_touched(held, to)
+}
+
 // Each step lowers this, or else leaves it and lowers the next, so the search ends.
 spec fn essentials_to_gain(keyboard: Keyboard, layout: Layout) -> Int {
   claim result >= 0
