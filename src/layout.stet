@@ -44,6 +44,7 @@ pub spec fn Layout.is_swap_of(self, before: Layout, first: KeyId, second: KeyId)
 
 pub fn Layout.swapped(self, first: KeyId, second: KeyId) -> Layout {
   claim result.is_swap_of(self, first, second)
+  claim is_permutation(result.matrix.keys, @matrix.keys)
 
   var matrix = @matrix
   matrix.swap_keys(first, second)
@@ -60,6 +61,10 @@ pub spec fn Layout.is_move_of(self, before: Layout, key: KeyId, to: Crossing) ->
 pub fn Layout.moved(self, key: KeyId, to: Crossing) -> Layout {
   proved require @matrix.is_empty_at(to)
   claim result.is_move_of(self, key, to)
+
+  // Only a crossing in `matrix.keys` can be a phantom or be counted, and the one it left isn't
+  // there.
+  claim result.matrix.is_empty_at(@matrix.keys[key])
 
   var matrix = @matrix
   matrix.move_key(key, to)

@@ -8,7 +8,7 @@ import ./description {
 }
 import ./keyboard { Combination, KeyId, Keyboard, Kind, Weight }
 import ./matrix { Crossing, are_distinct }
-import ./reach { Reach, Span, allows, are_within }
+import ./reach { Reach, Span, allows, are_within, is_within }
 
 // It has two characters, so that every punctuation key can go by its own symbol.
 pub const empty_crossing = "--"
@@ -204,8 +204,19 @@ fn parse_reaches(keyboard: Keyboard, statements: [Statement]) -> List<Reach> {
   var reaches = List<Reach>()
   for statement in statements { reaches.push(parse_reach(keyboard, statement)) }
 
+  spec starts = keyboard.matrix.keys
   for at, reach in reaches {
-    for key in reach.keys {
+    invariant every key, start in starts {
+      every done in reaches[..at] {
+        if done.keys.has(key) { is_within(reaches, key, start) }
+      }
+    }
+
+    for position, key in reach.keys {
+      invariant every done, start in starts {
+        if reach.keys[..position].has(done) { is_within(reaches, done, start) }
+      }
+
       start = keyboard.matrix.keys[key]
       if not allows(reaches, key, start) {
         fail statements[at].mistake(:out_of_reach(keyboard.names[key], start))

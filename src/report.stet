@@ -83,7 +83,10 @@ pub fn suggestions(keyboard: Keyboard, max_swaps: Size?, may_move: Bool) -> Text
   }
 
   start = Layout(keyboard)
-  if start.troubled(keyboard).is_empty() { return "No swaps are needed.\n" }
+  troubled = start.troubled(keyboard)
+  prove if troubled.first() is some(listed) { not start.keeps_clean(listed) }
+  prove troubled.is_empty() == wording.is_all_clean(keyboard, start)
+  if troubled.is_empty() { return "No swaps are needed.\n" }
 
   plan = swaps.suggest(keyboard, start, max_swaps, may_move)
   end = plan.last()?.layout else start

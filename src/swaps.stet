@@ -267,9 +267,15 @@ fn gain_of(keyboard: Keyboard, step: Step, before: Layout, was_troubled: [Bool])
       if done.kind is :essential { not breaks(before, step.layout, done) }
     }
 
+    invariant gain.measures(before, step, keyboard.combinations[..at]), gain.triples == 0
+
     match step.change {
       :swap(first, second) => {
-        if not listed.keys.has(first) and not listed.keys.has(second) { continue }
+        if not listed.keys.has(first) and not listed.keys.has(second) {
+          proof other_swap_changes_nothing(before, step.layout, first, second, listed)
+          continue
+        }
+
         gain.stability -= listed.weight
       }
 

@@ -43,6 +43,23 @@ proof fn same_order_is_alike(keyboard: Keyboard, before: Layout, tried: Step) {
   }
 }
 
+proof fn other_swap_changes_nothing(
+  before: Layout,
+  after: Layout,
+  first: KeyId,
+  second: KeyId,
+  listed: Combination,
+) {
+  require after.is_swap_of(before, first, second), listed.is_among(before.matrix.keys.size)
+  require not listed.keys.has(first), not listed.keys.has(second)
+  claim after.keeps_clean(listed) == before.keeps_clean(listed)
+  claim after.reads_right(listed) == before.reads_right(listed)
+
+  prove listed.keys.map(key => after.matrix.keys[key])
+    == listed.keys.map(key => before.matrix.keys[key])
+  prove before.matrix.has_all(after.matrix.keys), after.matrix.has_all(before.matrix.keys)
+}
+
 proof fn distant_move_changes_nothing(
   before: Layout,
   after: Layout,
