@@ -110,7 +110,21 @@ fn random_description(seed: u64) -> Text {
     text.add("{kind.name} {1 + rng.below(4)} {keys.join(" ")}\n")
   }
 
+  for name in rng.sample(names, [0, 0, 2, 6][rng.below(4)]) {
+    at = cells.find(name) else panic("it's on the grid")
+    text.add("reach {at / 4} * {name}\n")
+    if rng.chance(0.5) { text.add("reach * {at % 4},{rng.below(4)} {name}\n") }
+  }
+
   text
+}
+
+fn can_go(keyboard: Keyboard, key: KeyId, place: Crossing) -> Bool {
+  own = keyboard.reaches.filter(reach => reach.keys.has(key))
+  own.is_empty() or own.any(reach => {
+    reach.rows.any(span => span.first <= place.row <= span.last)
+      and reach.columns.any(span => span.first <= place.column <= span.last)
+  })
 }
 
 fn clean_in(keyboard: Keyboard, places: [Crossing]) -> List<Combination> {
@@ -166,6 +180,7 @@ fn plain_suggestions(keyboard: Keyboard, places: [Crossing], may_move: Bool) -> 
   helpful = all_steps(keyboard, places, may_move).filter(((_, moved)) => {
     now_clean = clean_in(keyboard, moved)
     keyboard.pinned.all(key => moved[key] == places[key])
+      and keyboard.reaches.all(reach => reach.keys.all(key => can_go(keyboard, key, moved[key])))
       and clean.all(listed => listed.kind is not :essential or now_clean.has(listed))
       and working.all(listed => reads_right(moved, listed))
       and score(now_clean) > score(clean)

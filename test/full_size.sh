@@ -6,10 +6,27 @@ expect_line() {
   tr -s ' ' < out | grep -qF -- "$1" || { echo "expected '$1' in: $(cat out)"; exit 1; }
 }
 
-"$PROGRAM" "$(dirname "$0")/../examples/laptop.txt" > out
+laptop=$(dirname "$0")/../examples/laptop.txt
+"$PROGRAM" "$laptop" > out
 expect_line ' 5 32,801,517 '  # 85 choose 5
 expect_line 'phantom S: row 3 -[A]- column 1 -[Q]- row 2 -[W]- column 2'
 expect_line 'Every listed combination is now clean.'
+
+# Checks that the counts after the moves in out are the ones that its new grid has when it's given.
+expect_new_counts() {
+  sed -n '/^The counts after these changes:$/,$p' out | sed -n 3,8p > new_counts
+  grep '^row ' out | "$PROGRAM" | sed -n 3,8p | diff new_counts -
+}
+
+# This takes under half a second. The second time, S and F can't leave their row.
+{ cat "$laptop"; echo 'reach 3 * S F'; } > limited
+for description in "$laptop" limited; do
+  timeout 10 "$PROGRAM" --moves "$description" > out || { echo "--moves failed or took 10 s"; exit 1; }
+  expect_line '1. Move'
+  expect_line 'Every listed combination is now clean.'
+  expect_new_counts
+done
+grep '^row ' out | sed -n 4p | grep -w S | grep -qw F
 
 # A full grid of 8 by 18, with 300 scattered combinations of three to five keys.
 awk 'BEGIN {
@@ -42,6 +59,16 @@ grep '^row ' out > new_grid
 cat new_grid list | "$PROGRAM" > out
 expect_line "Troubled: $left"
 if grep '^1\. Swap' out; then exit 1; fi
+
+# The same, with two spare columns to move to.
+sed 's/$/ -- --/' grid | cat - list | "$PROGRAM" --moves > out
+expect_line 'row k0 k1 k2 '
+expect_new_counts
+left=$(sed -n 's/^  now troubled: //p' out | tail -n 1)
+grep '^row ' out | cat - list | "$PROGRAM" --moves > again
+mv again out
+expect_line "Troubled: $left"
+if grep '^1\. ' out; then exit 1; fi
 
 # Wires that have no key add nothing to the counts, and next to nothing to the time. This grid has
 # 2 rows of 40 keys, among 1,000 rows and 1,000 columns.
