@@ -3,11 +3,12 @@
 On a keyboard without diodes, holding several keys can connect wires so that an untouched key reads
 as pressed. Given a wiring grid and a weighted list of shortcuts, this command counts the ambiguous
 combinations of one to five keys, explains each troubled shortcut by its electrical path, and
-suggests swaps of keys that protect the important ones.
+suggests swaps or moves of keys that protect the important ones.
 
     stet release -o out/phantom-keys
     out/phantom-keys examples/small.txt
     out/phantom-keys --max-swaps 1 < examples/laptop.txt
+    out/phantom-keys --moves examples/reach.txt
 
 It exits with 0 after a report, whatever that found, with 1 for a mistake in the description, 2 for a
 wrong option or an unreadable file, and 3 if the report couldn't be written. If its reader goes away,
@@ -33,13 +34,19 @@ This is examples/small.txt:
 |-|-|
 | `row KEY...` | The next row wire, with `--` at each empty crossing. All rows have the same length. |
 | `pin KEY...` | These keys mustn't move. |
-| `essential WEIGHT KEY...` | A shortcut that no swap may break. If it's troubled, fixing it comes first. |
-| `shortcut WEIGHT KEY...` | Any other shortcut. A swap may break it, to fix something that matters more. |
+| `reach ROWS COLUMNS KEY...` | These keys may be put only where those rows cross those columns. |
+| `essential WEIGHT KEY...` | A shortcut that no swap or move may break. If it's troubled, fixing it comes first. |
+| `shortcut WEIGHT KEY...` | Any other shortcut. A swap or move may break it, to fix something that matters more. |
 | `typing WEIGHT KEY...` | Keys that overlap in fast typing. They're weighed just as a shortcut is. |
 
 A key's name is any word but `--`, and case matters. A weight is a whole number, 1 or more. A listed
 combination may have more than five keys. A line that begins with `#` is a comment. Anywhere else, a
 word that begins with `#` is a key's name, so don't put a comment after a row.
+
+In a reach line, ROWS and COLUMNS are each `*` for all, or wire numbers and inclusive ranges joined
+by commas, such as `2` or `0,4-6`. They count from 0. A key on several reach lines may go wherever
+one of them allows, and a key on none may go anywhere. Every key has to start within its reach.
+[examples/reach.txt](examples/reach.txt) has some.
 
 ## Reading the report
 These are parts of the report on that keyboard, and [examples/small.out](examples/small.out) has all
@@ -65,34 +72,50 @@ when a path through held keys goes around some key. That key is a **phantom** if
 **masked** if it is, since releasing it would go unnoticed. A listed combination that's ambiguous is
 **troubled**.
 
-The search takes the best single swap again and again, until none helps, so it can miss a fix that
-needs two at once. Make the swaps in order. They change which combinations are ambiguous and not how
-many, so list every one that you care about.
+The search takes the best single step again and again, until none helps, so it can miss a fix that
+needs two at once. Make the steps in order. A step can trouble combinations that you didn't list, so
+list every one that you care about.
+
+A step is a swap of two keys, which changes which combinations are ambiguous and not how many. With
+`--moves`, it may also be a move of one key to an empty crossing:
+
+    1. Move Shift (row 1, column 0) to row 0, column 3
+
+That can fix or break a combination that doesn't hold the moved key. It changes the counts too, so
+they're given again after the new grid, as in [examples/reach-moves.out](examples/reach-moves.out).
+`--max-swaps` counts steps of both kinds.
 
 Counting takes about 0.2 seconds for 85 keys, 2 seconds for 144, and 35 seconds for 256. The search
-adds about 2 seconds for 300 listed combinations, and 30 to 60 seconds for 5,000.
+adds about 2 seconds for 300 listed combinations, and 30 to 60 seconds for 5,000. With `--moves`,
+the laptop takes 0.4 seconds in all. That search grows with the empty crossings, and with the moves
+that tie: 144 keys with 300 combinations take 5 seconds with 16 empty crossings, and 8 with 112.
 
 ## What's proved
 These hold for every keyboard, whenever the program gives an answer.
 
 **Your description.** If it's accepted, the keyboard has each key at the crossing that you gave it,
-each pin, and each combination with its kind, weight and keys, and it has no others. The proof
-splits lines at LF and words at ASCII white space, whatever your editor shows.
+each pin, each reach line with its wires and keys, and each combination with its kind, weight and
+keys, and it has no others. Every key starts within its reach. The proof splits lines at LF and
+words at ASCII white space, whatever your editor shows.
 
 **Ambiguity.**
-- An empty crossing is never a phantom. Every phantom or masked key is found, and no other.
+- An empty crossing is never a phantom, even if a move has emptied it. Every phantom or masked key
+  is found, and no other.
 - Each of those has a path from its row to its column, through other keys that are held, and no
   shorter path exists.
 - A clean combination reads like no other, and an ambiguous one does read like another.
 - The counts are exact, and clean and ambiguous add up to all combinations of that size.
 
-**Swaps.**
-- Wherever you stop in the list of swaps, no pinned key has moved, and each essential shortcut that
-  was clean at the start or after an earlier swap is still clean. One that had no phantom still has
-  none, even if it's ambiguous.
-- Each swap exchanges just its two keys, and fixes an essential shortcut or lowers the troubled
-  weight. It's the best single swap that's allowed, with ties broken as NOTES.md says.
-- The search ends, and keeps to `--max-swaps`. Unless that stops it, no allowed swap that would help
+**Swaps and moves.**
+- Wherever you stop in the list of steps, every key is on a crossing of its own, within its reach,
+  and no pinned key has moved. Each essential shortcut that was clean at the start or after an
+  earlier step is still clean. One that had no phantom still has none, even if it's ambiguous.
+- A swap exchanges just its two keys. A move takes just its key to a crossing that's empty by then,
+  and is only suggested if moves are allowed.
+- Each step fixes an essential shortcut or lowers the troubled weight, on the grid as it then stands.
+  It's the best single step that's allowed, with ties broken as NOTES.md says. For that, a swap is
+  taken to change no count, since it leaves keys on the same crossings.
+- The search ends, and keeps to `--max-swaps`. Unless that stops it, no allowed step that would help
   is left.
 
 **The report's text,** which src/wording.stet spells out:
@@ -100,23 +123,25 @@ splits lines at LF and words at ASCII white space, whatever your editor shows.
   with essential ones first, then the heaviest, and then in the order that you listed them.
 - Each phantom or masked key is printed with its own name and path. It's called masked if the
   combination holds it, and otherwise a phantom.
-- The printed swaps are the search's, in order, and give each key's place just before that swap.
-- The "fixes" and "breaks" lines name just the combinations that the swap changes, and no essential
+- The printed steps are the search's, in order. They give each key's place just before that step,
+  and where a move goes.
+- The "fixes" and "breaks" lines name just the combinations that the step changes, and no essential
   shortcut is ever on a "breaks" line.
 - The troubled totals and the closing lines are right.
-- The cells of the two tables are right: the counts, and the grid after the last swap, which has
-  every key at its new place and `--` everywhere else.
+- The cells of the tables are right: the counts, and the grid after the last step, which has every
+  key at its new place and `--` everywhere else. That grid's own counts follow it if any step was a
+  move, and not otherwise.
 
 ## What's only tested
 - That a valid description is accepted, that a faulty one is refused, and the message for it. That
   includes refusing a stray line break or an unseen character, which would make a description say
   something other than what you see.
 - That two different combinations are never printed alike.
-- Turning the cells of the two tables into aligned lines, and the report's first line.
+- Turning the cells of the tables into aligned lines, and the report's first line.
 - The command itself: its options, reading the input, joining and printing the report's three
   sections, and its exit codes.
 - That the program as a whole finishes without a crash, and how long it takes.
 
 Besides fixed examples, the tests draw descriptions of up to 4 rows and 5 columns and run the command
-on them. src/audit.tests reads every line of each report, and checks it against a plain model of the
-wiring. The scripts in test/ run the built program on up to 144 keys.
+on them, with and without `--moves`. src/audit.tests reads every line of each report, and checks it
+against a plain model of the wiring. The scripts in test/ run the built program on up to 144 keys.
