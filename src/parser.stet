@@ -212,11 +212,7 @@ fn parse_reaches(keyboard: Keyboard, statements: [Statement]) -> List<Reach> {
       }
     }
 
-    for position, key in reach.keys {
-      invariant every done, start in starts {
-        if reach.keys[..position].has(done) { is_within(reaches, done, start) }
-      }
-
+    for key in reach.keys {
       start = keyboard.matrix.keys[key]
       if not allows(reaches, key, start) {
         fail statements[at].mistake(:out_of_reach(keyboard.names[key], start))

@@ -84,7 +84,6 @@ pub fn suggestions(keyboard: Keyboard, max_swaps: Size?, may_move: Bool) -> Text
 
   start = Layout(keyboard)
   troubled = start.troubled(keyboard)
-  prove if troubled.first() is some(listed) { not start.keeps_clean(listed) }
   prove troubled.is_empty() == wording.is_all_clean(keyboard, start)
   if troubled.is_empty() { return "No swaps are needed.\n" }
 

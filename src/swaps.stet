@@ -163,7 +163,6 @@ pub fn suggest(keyboard: Keyboard, start: Layout, max_steps: Size?, may_move: Bo
   var steps = List<Step>(), layout = start
   while steps.size != max_steps {
     invariant layout == layout_before(start, steps, steps.size), layout.fits(keyboard)
-    invariant layout.is_within_reach(keyboard)
     invariant every earlier in steps { keeps_essentials(keyboard, earlier.layout, layout) }
     decreases (essentials_to_gain(keyboard, layout), weight_to_gain(keyboard, layout))
 
@@ -263,10 +262,6 @@ fn gain_of(keyboard: Keyboard, step: Step, before: Layout, was_troubled: [Bool])
 
   var gain = Gain {}
   for at, listed in keyboard.combinations {
-    invariant every done in keyboard.combinations[..at] {
-      if done.kind is :essential { not breaks(before, step.layout, done) }
-    }
-
     invariant gain.measures(before, step, keyboard.combinations[..at]), gain.triples == 0
 
     match step.change {

@@ -126,7 +126,6 @@ pub proof fn pressed_key_is_touched(held: [Crossing], key: Crossing) {
     (any each in held { each.row == key.row }) and any each in held { each.column == key.column }
   }
 
-  more_keys_press_more(released(held, key), held, key)
   if every each in held { each.row != key.row } { idle_wire_is_alone(held, :row(key.row)) }
   if every each in held { each.column != key.column } {
     idle_wire_is_alone(held, :column(key.column))

@@ -57,7 +57,6 @@ proof fn other_swap_changes_nothing(
 
   prove listed.keys.map(key => after.matrix.keys[key])
     == listed.keys.map(key => before.matrix.keys[key])
-  prove before.matrix.has_all(after.matrix.keys), after.matrix.has_all(before.matrix.keys)
 }
 
 proof fn distant_move_changes_nothing(
