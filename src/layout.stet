@@ -62,8 +62,7 @@ pub fn Layout.moved(self, key: KeyId, to: Crossing) -> Layout {
   proved require @matrix.is_empty_at(to)
   claim result.is_move_of(self, key, to)
 
-  // Only a crossing in `matrix.keys` can be a phantom or be counted, and the one it left isn't
-  // there.
+  // The crossing that it leaves is empty, so that can't be a phantom, and isn't counted.
   claim result.matrix.is_empty_at(@matrix.keys[key])
 
   var matrix = @matrix

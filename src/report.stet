@@ -133,7 +133,9 @@ fn new_counts(end: Layout, plan: [Step]) -> Text {
   }
 
   if plan.all(step => step.change is :swap(_, _)) { return "" }
-  "The counts after these changes:\n\n{unicode.format_table(count_cells(end.matrix), [:right; 4])}\n"
+  "The counts after these changes:\n\n"
+    + unicode.format_table(count_cells(end.matrix), [:right; 4])
+    + "\n"
 }
 
 fn step_lines(keyboard: Keyboard, before: Layout, step: Step) -> Text {
