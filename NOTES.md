@@ -1,24 +1,31 @@
 # Notes
 
 ## Open questions
-- **With `--moves`, should "No swaps are needed." mention moves?** Taken as no, since it isn't one
-  of the three lines that were asked to change.
-- **Must a pinned key start within its reach?** Taken as yes, like any other key.
+- **May a step break an essential shortcut that's lighter than `--min-weight`?** Taken as no, since
+  rule 3 always holds. So such a shortcut can rule out a step, though the report doesn't name it.
+- **Should a light essential shortcut that's troubled still be reported and fixed?** Taken as no,
+  since being light goes by weight alone. So the report can say "0 essential" or "No swaps are
+  needed." while one is troubled.
 
 ## Rules that must always hold
-A step is a swap of two keys or, with `--moves`, a move of one key to an empty crossing.
+A step is a swap of two keys or, with `--moves`, a move of one key to an empty crossing. A listing
+is light if its own weight is less than `--min-weight`.
 
 1. A crossing with no key on it is never reported as a phantom key. One that a move has emptied
    never counts as one.
 2. Clean and ambiguous combinations add up to all combinations of that size. The counts are exact,
    both on the given grid and after moves.
 3. A suggested step never breaks a shortcut marked essential: it never makes a clean one ambiguous,
-   or gives a phantom to one that had none, even if its keys mask each other.
+   or gives a phantom to one that had none, even if its keys mask each other. That goes for a light
+   one too.
 4. A suggested step never moves a pinned key.
 5. A combination that's called clean can't be mistaken for any other.
 6. Every path that's shown can be traced on my grid, through keys that I'm holding.
-7. Every suggested step is an improvement, and none loses a key or puts two on one crossing.
+7. Every suggested step is an improvement for the combinations that aren't light, and none loses a
+   key or puts two on one crossing.
 8. Wherever I stop in the plan, every key is within its reach.
+9. Without `--min-weight`, or when nothing is light, the cut-off changes nothing in the report.
+10. A combination that weighs `--min-weight` or more is never left out.
 
 ## Other rules
 - A line ends with LF or CR LF. Any other line break within a line, such as a bare CR, is a mistake,
@@ -36,13 +43,16 @@ A step is a swap of two keys or, with `--moves`, a move of one key to an empty c
 - In a reach line, a wire's number is just digits, and `*` has to stand alone.
 - Reach lines are checked after all the others. A key that starts outside all of its reach is
   reported with its first reach line, and of several such keys, it's the one that's named first.
+- A pinned key has to start within its reach, like any other.
+- "No swaps are needed." reads the same with `--moves`, and when light combinations were left out.
 - Each step is judged on the grid as it then stands. So the plan is safe to stop anywhere, but not
   to reorder or pick from.
-- Fixing an essential shortcut comes before any weight. While one shows phantoms, a step may change
-  which they are. One may be left troubled, if it would take two steps at once to fix it, or a step
-  that gave it its first phantom.
-- Of the allowed steps that fix an essential shortcut or lower the troubled weight, the one that's
-  suggested:
+- Fixing an essential shortcut that isn't light comes before any weight. While one shows phantoms, a
+  step may change which they are. One may be left troubled, if it would take two steps at once to
+  fix it, or a step that gave it its first phantom.
+- If a step happens to fix a light essential shortcut, no later step breaks it again.
+- Light combinations count for nothing in choosing among the allowed steps. Of those that fix an
+  essential shortcut or lower the troubled weight, the one that's suggested:
   1. fixes the most essential shortcuts; then
   2. leaves the least troubled weight; then
   3. moves keys of the least listed weight; then
