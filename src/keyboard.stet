@@ -13,10 +13,14 @@ pub type Keyboard {
   pub readonly names: List<Text> = [],
   pub readonly pinned: Set<KeyId> = Set(),
   pub readonly reaches: List<Reach> = [],
-  pub readonly combinations: List<Combination> = [],
+  pub readonly combinations: List<Combination> = [],  // those that are reported and weighed
+  pub readonly light: List<Combination> = [],         // those that were left out
+  pub readonly min_weight: Weight = 1,                // the cut-off that left them out
 }
   claim @names.size == @matrix.keys.size, are_distinct(@names)
   claim every combination in @combinations { combination.is_among(@names.size) }
+  claim every combination in @light { combination.is_among(@names.size) }
+  claim every combination in @light { combination.weight < @min_weight }
   claim are_within(@reaches, @matrix.keys)
 
 pub spec fn Combination.is_among(self, key_count: Int) -> Bool {
@@ -54,4 +58,15 @@ pub fn Keyboard.add_combination(edit self, take combination: Combination) {
   proved require combination.is_among(@names.size)
 
   @combinations.push(combination)
+}
+
+pub fn Keyboard.leave_out_lighter_than(edit self, min_weight: Weight) {
+  proved require @light.is_empty()
+
+  light = @combinations.filter(listed => listed.weight < min_weight)
+  if light.is_empty() { return }
+
+  @combinations.retain(listed => listed.weight >= min_weight)
+  @min_weight = min_weight
+  @light = light
 }

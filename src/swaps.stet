@@ -36,10 +36,16 @@ pub spec fn breaks(before: Layout, after: Layout, listed: Combination) -> Bool {
     or (before.reads_right(listed) and not after.reads_right(listed))
 }
 
-pub spec fn keeps_essentials(keyboard: Keyboard, before: Layout, after: Layout) -> Bool {
-  every listed in keyboard.combinations {
-    if listed.kind is :essential { not breaks(before, after, listed) }
+pub spec fn breaks_no_essential(before: Layout, after: Layout, listed: [Combination]) -> Bool {
+  every each in listed {
+    if each.kind is :essential { not breaks(before, after, each) }
   }
+}
+
+// No step is made for the sake of a light essential shortcut, but none may break one either.
+pub spec fn keeps_essentials(keyboard: Keyboard, before: Layout, after: Layout) -> Bool {
+  breaks_no_essential(before, after, keyboard.combinations)
+    and breaks_no_essential(before, after, keyboard.light)
 }
 
 pub spec fn clean_essentials(layout: Layout, listed: [Combination]) -> Int {
@@ -211,7 +217,9 @@ fn best_step(keyboard: Keyboard, before: Layout, may_move: Bool) -> Step? {
       step = Step { change: :swap(first, second), layout: before.swapped(first, second) }
       proof same_order_is_alike(keyboard, before, step)
       gain = gain_of(keyboard, step, before, was_troubled) else continue
-      if gain > best.gain { best = Best { step, gain } }
+      if gain > best.gain and keeps_light_essentials(keyboard, before, step.layout) {
+        best = Best { step, gain }
+      }
     }
   }
 
@@ -242,6 +250,7 @@ fn best_move(keyboard: Keyboard, before: Layout, was_troubled: [Bool]) -> Best {
 
         // Triples only break ties, and are slow to count.
         if gain <= Gain {} or gain < Gain { ..best.gain, triples: 0 } { continue }
+        if not keeps_light_essentials(keyboard, before, step.layout) { continue }
         gain.triples = triples_before - census.count(step.layout.matrix, 3).ambiguous
         if gain > best.gain { best = Best { step, gain } }
       }
@@ -251,11 +260,25 @@ fn best_move(keyboard: Keyboard, before: Layout, was_troubled: [Bool]) -> Best {
   best
 }
 
-// Returns none if the step breaks an essential shortcut. It leaves the triples to its caller.
+fn keeps_light_essentials(keyboard: Keyboard, before: Layout, after: Layout) -> Bool {
+  proved require before.fits(keyboard), after.fits(keyboard)
+  claim result == breaks_no_essential(before, after, keyboard.light)
+
+  for listed in keyboard.light {
+    if listed.kind is not :essential or not after.troubles(listed) { continue }
+    if not before.troubles(listed) { return false }
+    if after.shows_phantom(listed) and not before.shows_phantom(listed) { return false }
+  }
+
+  true
+}
+
+// Returns none if the step breaks an essential shortcut. It leaves the light ones, and the triples,
+// to its caller.
 fn gain_of(keyboard: Keyboard, step: Step, before: Layout, was_troubled: [Bool]) -> Gain? {
   proved require before.fits(keyboard), step.layout.fits(keyboard), step.follows(before)
   proved require was_troubled == keyboard.combinations.map(listed => not before.keeps_clean(listed))
-  claim (result is not none) == keeps_essentials(keyboard, before, step.layout)
+  claim (result is not none) == breaks_no_essential(before, step.layout, keyboard.combinations)
   claim if result is some(gain) {
     gain.measures(before, step, keyboard.combinations) and gain.triples == 0
   }

@@ -1,11 +1,17 @@
 import random
-import ./keyboard { Kind }
+import ./keyboard { Kind, Weight }
 import ./model
 import ./parser { parse }
 
 // A swap is written as its two keys, and a move as its key, row and column.
-fn suggestions(description: Str, max_swaps: Size? = none, may_move: Bool = false) -> List<Text> {
-  keyboard = parse(description)
+fn suggestions(
+  description: Str,
+  max_swaps: Size? = none,
+  may_move: Bool = false,
+  min_weight: Weight = 1,
+) -> List<Text> {
+  var keyboard = parse(description)
+  keyboard.leave_out_lighter_than(min_weight)
   suggest(keyboard, Layout(keyboard), max_swaps, may_move).map(step => match step.change {
     :swap(first, second) => keyboard.names[first] + keyboard.names[second]
     :move(key, to) => "{keyboard.names[key]}{to.row}{to.column}"
@@ -96,6 +102,40 @@ test "a move is taken over an equally good swap, unless it leaves more ambiguous
   expect with_moves(description + "row -- F G\npin F G") == ["CE"]
 }
 
+test "no step is made for a light combination, even if it's essential or listed often" {
+  listings = "{each("typing", "shortcut", "essential")} 4 A B D\n".repeat(2)
+  expect suggestions(dilemma + listings, min_weight: 4) == ["CD"]
+  expect suggestions(dilemma + listings, min_weight: 5) == []
+}
+
+test "light combinations don't outweigh a step" {
+  description = dilemma + "shortcut 5 A B D\ntyping 4 A B C\nshortcut 4 A B C"
+  expect suggestions(description) == []
+  expect suggestions(description, min_weight: 5) == ["CD"]
+}
+
+test "light combinations don't break a tie" {
+  description = "row A B C\nrow D E F\npin A B E\nshortcut 2 A B D\n"
+  expect suggestions(description + "{each("typing", "essential")} 1 C E", min_weight: 2) == ["CD"]
+}
+
+test "a swap doesn't break a light essential shortcut, or give one its first phantom" {
+  description = dilemma + "shortcut 9 A B D\n"
+  keys = each("A B C", "A B D E")
+  expect suggestions(description + "shortcut 1 {keys}", min_weight: 2) == ["CD"]
+  expect suggestions(description + "essential 1 {keys}", min_weight: 2) == []
+}
+
+test "a move doesn't break a light essential shortcut, or give one its first phantom" {
+  (description, keys, step) = each(
+    ("row A -- B\nrow C D E\nrow F G H\ntyping 9 C E H\n", "B D E", "F01"),
+    ("row A B C\nrow D E --\nrow F G H\ntyping 9 A B G\n", "A B C D E", "F12"),
+  )
+  pinned = description + "pin A B C D E G H\n"
+  expect suggestions(pinned + "shortcut 1 {keys}", may_move: true, min_weight: 2) == [step]
+  expect suggestions(pinned + "essential 1 {keys}", may_move: true, min_weight: 2) == []
+}
+
 // Small weights make ties common.
 fn random_description(seed: u64) -> Text {
   var rng = random.new(seed), text = ""
@@ -141,8 +181,9 @@ fn ambiguous_triples_in(places: [Crossing]) -> Int {
   model.subsets(places, 3).count(held => held.size == 3 and model.is_ambiguous(places, held))
 }
 
-fn score(clean: [Combination]) -> (Int, Int) {
-  (clean.count(listed => listed.kind is :essential), clean.sum(listed => listed.weight))
+fn score(listings: [Combination], min_weight: Int) -> (Int, Int) {
+  counted = listings.filter(listed => listed.weight >= min_weight)
+  (counted.count(listed => listed.kind is :essential), counted.sum(listed => listed.weight))
 }
 
 // Each step's name and the places after it, in the order that breaks the last ties.
@@ -171,8 +212,13 @@ fn all_steps(
   moves + trades
 }
 
-// Scores every step from scratch, by scanning.
-fn plain_suggestions(keyboard: Keyboard, places: [Crossing], may_move: Bool) -> List<Text> {
+// Scores every step from scratch, by scanning. The keyboard has all of its combinations.
+fn plain_suggestions(
+  keyboard: Keyboard,
+  places: [Crossing],
+  may_move: Bool,
+  min_weight: Int,
+) -> List<Text> {
   clean = clean_in(keyboard, places)
   working = keyboard.combinations.filter(
     listed => listed.kind is :essential and reads_right(places, listed)
@@ -183,25 +229,40 @@ fn plain_suggestions(keyboard: Keyboard, places: [Crossing], may_move: Bool) -> 
       and keyboard.reaches.all(reach => reach.keys.all(key => can_go(keyboard, key, moved[key])))
       and clean.all(listed => listed.kind is not :essential or now_clean.has(listed))
       and working.all(listed => reads_right(moved, listed))
-      and score(now_clean) > score(clean)
+      and score(now_clean, min_weight) > score(clean, min_weight)
   })
 
   (name, next) = helpful.min_by(((_, moved)) => {
-    (essentials, weight) = score(clean_in(keyboard, moved))
+    (essentials, weight) = score(clean_in(keyboard, moved), min_weight)
     disturbed =
       keyboard.combinations.filter(listed => listed.keys.any(key => moved[key] != places[key]))
-    (-essentials, -weight, disturbed.sum(listed => listed.weight), ambiguous_triples_in(moved))
+    (-essentials, -weight, score(disturbed, min_weight).1, ambiguous_triples_in(moved))
   }) else return []
 
-  [name] + plain_suggestions(keyboard, next, may_move)
+  [name] + plain_suggestions(keyboard, next, may_move, min_weight)
 }
 
 test "takes the best allowed step each time, until none helps" (seed: u64) {
   description = random_description(seed)
   keyboard = parse(description)
   for may_move in [false, true] {
-    expected = plain_suggestions(keyboard, keyboard.matrix.keys, may_move)
+    expected = plain_suggestions(keyboard, keyboard.matrix.keys, may_move, min_weight: 1)
     expect suggestions(description, none, may_move) == expected
     expect suggestions(description, 1, may_move) == expected.first_items(1)
+  }
+}
+
+// The drawn weights are 1 to 4.
+type CutOff = Int where 2 <= it <= 4
+
+test "takes the best allowed step for the combinations that aren't light" (
+  seed: u64,
+  min_weight: CutOff,
+) {
+  description = random_description(seed)
+  keyboard = parse(description)
+  for may_move in [false, true] {
+    expect suggestions(description, none, may_move, min_weight)
+      == plain_suggestions(keyboard, keyboard.matrix.keys, may_move, min_weight)
   }
 }
