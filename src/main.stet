@@ -1,6 +1,7 @@
 import cli
 import io
 import system
+import ./keyboard { Weight }
 import ./parser
 import ./report
 
@@ -17,10 +18,14 @@ import ./report
 // FILE, or else standard input, describes the keyboard in lines like those.
 // Wires count from 0. A key may go wherever one of its reach lines allows,
 // or anywhere if it has none.
+//
+// Combinations lighter than --min-weight aren't reported, and no swap or move
+// is made for their sake. Even so, none may break an essential shortcut.
 data Options {
   file: cli.FileOrDash?,
-  moves: Bool,       // also suggest moving a key to an empty crossing
-  max_swaps: Size?,  // suggest at most this many swaps and moves
+  moves: Bool,          // also suggest moving a key to an empty crossing
+  max_swaps: Size?,     // suggest at most this many swaps and moves
+  min_weight: Weight?,  // leave out combinations that weigh less than this
 }
 
 Options is cli.Cli { file as "FILE" }
@@ -31,9 +36,11 @@ fn main() -> u8 {
     return io.report(2, "phantom-keys: {e}")
   }
 
-  keyboard = parser.parse(input) catch mistake {
+  var keyboard = parser.parse(input) catch mistake {
     return io.report(1, "phantom-keys: {system.unquoted_line(mistake.message())}")
   }
+
+  if options.min_weight is some(min_weight) { keyboard.leave_out_lighter_than(min_weight) }
 
   sections = [
     report.counts(keyboard.matrix),

@@ -37,11 +37,23 @@ pub fn troubles(keyboard: Keyboard) -> Text {
     == "Troubled: ".bytes
       + wording.summary(keyboard, given.ranked_troubles(keyboard))
       + "\n"
+      + wording.left_out(keyboard)
       + explanations(keyboard, given, given.troubled(keyboard)).join("")
 
   layout = Layout(keyboard)
   troubled = layout.troubled(keyboard)
-  "Troubled: {summary(keyboard, troubled)}\n" + explanations(keyboard, layout, troubled).join("")
+  "Troubled: {summary(keyboard, troubled)}\n"
+    + left_out(keyboard)
+    + explanations(keyboard, layout, troubled).join("")
+}
+
+fn left_out(keyboard: Keyboard) -> Text {
+  claim result == wording.left_out(keyboard)
+
+  if keyboard.light.is_empty() { return "" }
+
+  listed = keyboard.light.size.with_noun("listed combination")
+  "Left out: {listed} lighter than {keyboard.min_weight.with_commas()}\n"
 }
 
 fn explanations(keyboard: Keyboard, layout: Layout, troubled: [Combination]) -> List<Text> {
@@ -169,7 +181,10 @@ fn conclusion(keyboard: Keyboard, layout: Layout, is_at_limit: Bool, may_move: B
   claim result == wording.conclusion(keyboard, layout, is_at_limit, may_move)
 
   troubled = layout.troubled(keyboard)
-  if troubled.is_empty() { return "Every listed combination is now clean.\n" }
+  if troubled.is_empty() {
+    if keyboard.light.is_empty() { return "Every listed combination is now clean.\n" }
+    return "Every combination of weight {keyboard.min_weight.with_commas()} or more is now clean.\n"
+  }
 
   reason = if is_at_limit {
     "The search stopped at --max-swaps"

@@ -105,3 +105,10 @@ test "the new grid keeps each character up to U+FFFF that a name may have" {
   expect suggestions(parse(dilemma.replace("F", name)), none, may_move: false)
     .contains("\nrow  C  E  {name}\n")
 }
+
+test "the count of light combinations has commas, and an essential one isn't named" {
+  var keyboard = parse("row A B\nrow C D\nessential 9 B C D" + "\ntyping 1 A B C".repeat(1203))
+  keyboard.leave_out_lighter_than(10)
+  expect troubles(keyboard)
+    == "Troubled: 0 of 0 listed combinations\nLeft out: 1,204 listed combinations lighter than 10\n"
+}

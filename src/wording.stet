@@ -81,6 +81,19 @@ pub spec fn summary(keyboard: Keyboard, troubled: [Combination]) -> [u8] {
     + total_weight(listed)
 }
 
+pub spec fn left_out(keyboard: Keyboard) -> [u8] {
+  count = keyboard.light.size
+  if count == 0 { return "" }
+
+  noun: [u8] = if count == 1 { " listed combination" } else { " listed combinations" }
+  "Left out: ".bytes
+    + decimal_with_commas(count)
+    + noun
+    + " lighter than "
+    + decimal_with_commas(keyboard.min_weight)
+    + "\n"
+}
+
 pub spec fn titles(keyboard: Keyboard, label: [u8], listed: [Combination]) -> [u8] {
   listed.flat_map(each => "  ".bytes + label + " " + title(keyboard, each) + "\n")
 }
@@ -166,13 +179,21 @@ pub spec fn is_all_clean(keyboard: Keyboard, layout: Layout) -> Bool {
   every listed in keyboard.combinations { layout.keeps_clean(listed) }
 }
 
+pub spec fn all_clean_line(keyboard: Keyboard) -> [u8] {
+  if keyboard.light.size == 0 { return "Every listed combination is now clean.\n" }
+
+  "Every combination of weight ".bytes
+    + decimal_with_commas(keyboard.min_weight)
+    + " or more is now clean.\n"
+}
+
 pub spec fn conclusion(
   keyboard: Keyboard,
   layout: Layout,
   is_at_limit: Bool,
   may_move: Bool,
 ) -> [u8] {
-  if is_all_clean(keyboard, layout) { return "Every listed combination is now clean.\n" }
+  if is_all_clean(keyboard, layout) { return all_clean_line(keyboard) }
 
   left = titles(keyboard, "still troubled:", layout.ranked_troubles(keyboard))
   if is_at_limit { return "The search stopped at --max-swaps.\n".bytes + left }

@@ -40,3 +40,4 @@ expect_exit 0 "$PROGRAM" --help
 expect_text out usage
 expect_text out 'reach 0,4-6'
 expect_text out 'moving a key to an empty crossing'
+expect_text out '--min-weight N'
