@@ -42,6 +42,13 @@ fn Grid.keeps_working(self, before: Grid, listings: [Listing]) -> Bool {
   @working_essentials(worked) == worked
 }
 
+// Light essential listings are protected like any other.
+fn Grid.keeps_essentials(self, before: Grid, given: Description) -> Bool {
+  @keeps_working(before, given.listings) and given.listings.all(listing => {
+    listing.kind != "essential" or before.troubles(listing) or not @troubles(listing)
+  })
+}
+
 fn Grid.keeps_pins(self, given: Description) -> Bool {
   start = Grid { rows: given.grid }
   given.pins.all(name => @place_of(name) == start.place_of(name))
@@ -62,6 +69,10 @@ fn Grid.troubled(self, listings: [Listing]) -> List<Listing> {
 }
 
 fn rank(listing: Listing) -> (Bool, Int) { (listing.kind == "essential", listing.weight) }
+
+fn without_light(given: Description, min_weight: Int) -> List<Listing> {
+  given.listings.filter(listing => listing.weight >= min_weight)
+}
 
 fn essential_count(listings: [Listing]) -> Int { listings.count(each => each.kind == "essential") }
 
@@ -100,14 +111,20 @@ fn Reader.expect_titles(edit self, label: Str, listings: [Listing]) {
   @expect_lines(listings.map(listing => "  {label} {title(listing)}"))
 }
 
-pub fn check_report(given: Description, max_swaps: Size?, may_move: Bool, report: Str) {
+pub fn check_report(
+  given: Description,
+  max_swaps: Size?,
+  may_move: Bool,
+  min_weight: Int,
+  report: Str,
+) {
   var reader = Reader { lines: report.split('\n').map(line => copy line) }
   grid = Grid { rows: given.grid }
   wires = "{grid.rows.size.with_noun("row")} and {grid.rows[0].size.with_noun("column")}"
   reader.expect_lines(["{grid.keys().size.with_noun("key")} on {wires}", ""])
   reader.check_counts(grid)
-  reader.check_troubles(grid, given.listings)
-  reader.check_suggestions(given, max_swaps, may_move)
+  reader.check_troubles(grid, given, min_weight)
+  reader.check_suggestions(given, max_swaps, may_move, min_weight)
   expect reader.lines == [""]
 }
 
@@ -125,9 +142,16 @@ fn Reader.check_counts(edit self, grid: Grid) {
   @expect_lines([""])
 }
 
-fn Reader.check_troubles(edit self, grid: Grid, listings: [Listing]) {
+fn Reader.check_troubles(edit self, grid: Grid, given: Description, min_weight: Int) {
+  listings = without_light(given, min_weight)
   troubled = grid.troubled(listings)
-  @expect_lines(["Troubled: {summary(troubled, listings)}", ""])
+  @expect_lines(["Troubled: {summary(troubled, listings)}"])
+  if listings != given.listings {
+    light = (given.listings.size - listings.size).with_noun("listed combination")
+    @expect_lines(["Left out: {light} lighter than {min_weight.with_commas()}"])
+  }
+
+  @expect_lines([""])
   for listing in troubled {
     @expect_lines([title(listing)])
     held = grid.held(listing)
@@ -161,16 +185,23 @@ fn check_path(grid: Grid, others: [Crossing], key: Crossing, path: Str) {
   expect model.subsets(others, hop_count - 1).all(fewer => model.scan([key], fewer).is_empty())
 }
 
-fn Reader.check_suggestions(edit self, given: Description, max_swaps: Size?, may_move: Bool) {
+fn Reader.check_suggestions(
+  edit self,
+  given: Description,
+  max_swaps: Size?,
+  may_move: Bool,
+  min_weight: Int,
+) {
+  listings = without_light(given, min_weight)
   var grid = Grid { rows: given.grid }, step_count = 0, has_moved = false
-  if grid.troubled(given.listings).is_empty() { return @expect_lines(["No swaps are needed."]) }
+  if grid.troubled(listings).is_empty() { return @expect_lines(["No swaps are needed."]) }
 
   if @lines[0].starts_with("Make") {
     noun = if may_move { "changes" } else { "swaps" }
     @expect_lines(["Make these {noun} in order. You can stop after any of them.", ""])
     while step_count == 0 or @lines[0] != "The grid after these {noun}:" {
       step_count += 1
-      after = @check_step(given, may_move, grid, step_count)
+      after = @check_step(given, may_move, min_weight, grid, step_count)
       if after.keys() != grid.keys() { has_moved = true }
       grid = after
     }
@@ -186,15 +217,17 @@ fn Reader.check_suggestions(edit self, given: Description, max_swaps: Size?, may
   }
 
   if max_swaps is some(limit) { expect step_count <= limit }
-  left = grid.troubled(given.listings)
-  if left.is_empty() {
+  left = grid.troubled(listings)
+  if left.is_empty() and listings == given.listings {
     @expect_lines(["Every listed combination is now clean."])
+  } else if left.is_empty() {
+    @expect_lines(["Every combination of weight {min_weight.with_commas()} or more is now clean."])
   } else if step_count == max_swaps {
     @expect_lines(["The search stopped at --max-swaps."])
   } else {
     kinds = if may_move { "swap or move" } else { "swap" }
     @expect_lines(["No single allowed {kinds} improves on that."])
-    expect gains(given, may_move, grid).all(gain => gain <= (0, 0))
+    expect gains(given, may_move, min_weight, grid).all(gain => gain <= (0, 0))
   }
 
   @expect_titles("still troubled:", left)
@@ -225,21 +258,23 @@ fn Reader.check_step(
   edit self,
   given: Description,
   may_move: Bool,
+  min_weight: Int,
   before: Grid,
   number: Int,
 ) -> Grid {
   after = @follow_step(before, may_move, number)
-  was_troubled = before.troubled(given.listings)
-  troubled = after.troubled(given.listings)
+  listings = without_light(given, min_weight)
+  was_troubled = before.troubled(listings)
+  troubled = after.troubled(listings)
   broken = troubled.filter(listing => not before.troubles(listing))
   expect after.keeps_pins(given) and after.is_within_reach(given)
-  expect essential_count(broken) == 0 and after.keeps_working(before, given.listings)
+  expect after.keeps_essentials(before, given)
   expect gain(was_troubled, troubled) > (0, 0)
-  expect gain(was_troubled, troubled) == gains(given, may_move, before).max()
+  expect gain(was_troubled, troubled) == gains(given, may_move, min_weight, before).max()
 
   @expect_titles("fixes", was_troubled.filter(listing => not after.troubles(listing)))
   @expect_titles("breaks", broken)
-  @expect_lines(["  now troubled: {summary(troubled, given.listings)}", ""])
+  @expect_lines(["  now troubled: {summary(troubled, listings)}", ""])
   after
 }
 
@@ -263,19 +298,17 @@ fn gain(was_troubled: [Listing], troubled: [Listing]) -> (Int, i128) {
 }
 
 // The gain of each step that keeps to the pins and the reach, and breaks no essential shortcut.
-fn gains(given: Description, may_move: Bool, grid: Grid) -> List<(Int, i128)> {
-  was_troubled = grid.troubled(given.listings)
+fn gains(given: Description, may_move: Bool, min_weight: Int, grid: Grid) -> List<(Int, i128)> {
+  listings = without_light(given, min_weight)
+  was_troubled = grid.troubled(listings)
   places = if may_move { grid.crossings() } else { grid.keys() }
   var found = List<(Int, i128)>()
   for at, first in places {
     for second in places[..at] {
       after = grid.exchanged(first, second)
       if not after.keeps_pins(given) or not after.is_within_reach(given) { continue }
-      if not after.keeps_working(grid, given.listings) { continue }
-      troubled = after.troubled(given.listings)
-      if troubled.all(listing => listing.kind != "essential" or was_troubled.has(listing)) {
-        found.push(gain(was_troubled, troubled))
-      }
+      if not after.keeps_essentials(grid, given) { continue }
+      found.push(gain(was_troubled, after.troubled(listings)))
     }
   }
 

@@ -20,13 +20,14 @@ test "reports on a file or on standard input" with scenarios {
   })
 }
 
-fn check_drawn(seed: u64, max_swaps: Size?, may_move: Bool) -> Text {
+fn check_drawn(seed: u64, max_swaps: Size?, may_move: Bool, min_weight: Int? = none) -> Text {
   given = drawn.description(seed)
   var options = max_swaps.map(limit => "--max-swaps {limit}") else ""
   if may_move { options.add(" --moves") }
+  if min_weight is some(weight) { options.add(" --min-weight {weight}") }
   outcome = run_command(options, input: given.text)
   expect outcome.exit_code == 0 and outcome.stderr == ""
-  audit.check_report(given, max_swaps, may_move, outcome.stdout)
+  audit.check_report(given, max_swaps, may_move, min_weight else 1, outcome.stdout)
   outcome.stdout
 }
 
@@ -65,6 +66,41 @@ test "drawn descriptions lead to every kind of line with --moves" with scenarios
     }
 
     expect reports.any(report => report.contains("\n1. Swap") and not report.contains("The counts"))
+  })
+}
+
+// Each of these is a weight that's drawn, or is just above one.
+const cut_offs = [1, 2, 3, 4, 1000, 1001, Int.max_value()]
+
+test "the report with --min-weight keeps every rule" (seed: u64, limit: SwapLimit?, pick: u8)
+    with scenarios {
+  min_weight = cut_offs[Int(pick) % cut_offs.size]
+  with_tool(() => {
+    for may_move in [false, true] { _ = check_drawn(seed, limit, may_move, min_weight) }
+  })
+}
+
+test "drawn descriptions lead to every kind of line with --min-weight" with scenarios {
+  set_time_limit(120s)
+  with_tool(() => {
+    reports = List.filled_by(150, seed => {
+      limit: Size? = if seed % 5 == 0 { 1 } else { none }
+      check_drawn(u64(seed), limit, seed % 2 == 0, cut_offs[seed % cut_offs.size])
+    })
+
+    with_light = reports.filter(report => report.contains("\nLeft out: "))
+    for start in [
+      "1. Move",
+      "2. Swap",
+      "  breaks",
+      "  still troubled",
+      "No swaps",
+      "No single",
+      "The search stopped",
+      "Every combination of weight",
+    ] {
+      expect with_light.any(report => report.contains("\n{start}"))
+    }
   })
 }
 

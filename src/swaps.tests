@@ -136,6 +136,13 @@ test "a move doesn't break a light essential shortcut, or give one its first pha
   expect suggestions(pinned + "essential 1 {keys}", may_move: true, min_weight: 2) == []
 }
 
+// The first swap fixes D+E+H too, and the second would trouble it again.
+test "a light essential shortcut that a step happens to fix stays fixed" {
+  description = "row A B C D\nrow E F G H\npin B D E F G\nshortcut 9 C E G\nshortcut 5 D G H\n"
+  expect suggestions(description + "shortcut 1 D E H", min_weight: 2) == ["CH", "AH"]
+  expect suggestions(description + "essential 1 D E H", min_weight: 2) == ["CH"]
+}
+
 // Small weights make ties common.
 fn random_description(seed: u64) -> Text {
   var rng = random.new(seed), text = ""
