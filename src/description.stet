@@ -32,6 +32,7 @@ pub spec fn describes(statements: [List<List<u8>>], keyboard: Keyboard) -> Bool 
     and gives_pins(statements, keyboard)
     and gives_reaches(statements.filter(line => begins_with(line, "reach")), keyboard)
     and gives_combinations(statements.filter(line => lists_combination(line)), keyboard)
+    and keyboard.light.is_empty()
 }
 
 // A row's first word is its keyword, so the name in column c is word c + 1.

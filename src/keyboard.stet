@@ -60,8 +60,29 @@ pub fn Keyboard.add_combination(edit self, take combination: Combination) {
   @combinations.push(combination)
 }
 
+pub spec fn Keyboard.is_split_of(self, listed: [Combination], min_weight: Int) -> Bool {
+  @combinations == listed.filter(each => each.weight >= min_weight)
+    and @light == listed.filter(each => each.weight < min_weight)
+    and (@light.is_empty() or @min_weight == min_weight)
+}
+
 pub fn Keyboard.leave_out_lighter_than(edit self, min_weight: Weight) {
   proved require @light.is_empty()
+  spec given = old self
+  claim @is_split_of(given.combinations, min_weight)
+  claim @matrix == given.matrix, @names == given.names
+  claim @pinned == given.pinned, @reaches == given.reaches
+
+  // No listing is lost, and one that weighs enough is never left out.
+  claim @combinations.size + @light.size == given.combinations.size
+  claim every listed in given.combinations {
+    if listed.weight >= min_weight { @combinations.has(listed) and not @light.has(listed) }
+  }
+
+  // The report is made from the keyboard, so with nothing light it's just as it was.
+  claim if every listed in given.combinations { listed.weight >= min_weight } {
+    identical(self, given)
+  }
 
   light = @combinations.filter(listed => listed.weight < min_weight)
   if light.is_empty() { return }

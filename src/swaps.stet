@@ -48,6 +48,18 @@ pub spec fn keeps_essentials(keyboard: Keyboard, before: Layout, after: Layout) 
     and breaks_no_essential(before, after, keyboard.light)
 }
 
+// Whatever the cut-off, the same essential shortcuts are protected as without one.
+pub proof fn cut_off_keeps_essentials(
+  keyboard: Keyboard,
+  listed: [Combination],
+  min_weight: Int,
+  before: Layout,
+  after: Layout,
+) {
+  require keyboard.is_split_of(listed, min_weight)
+  claim keeps_essentials(keyboard, before, after) == breaks_no_essential(before, after, listed)
+}
+
 pub spec fn clean_essentials(layout: Layout, listed: [Combination]) -> Int {
   listed.count(each => each.kind is :essential and layout.keeps_clean(each))
 }
