@@ -9,6 +9,7 @@ suggests swaps or moves of keys that protect the important ones.
     out/phantom-keys examples/small.txt
     out/phantom-keys --max-swaps 1 < examples/laptop.txt
     out/phantom-keys --moves examples/reach.txt
+    out/phantom-keys --min-weight 10 examples/laptop.txt
 
 It exits with 0 after a report, whatever that found, with 1 for a mistake in the description, 2 for a
 wrong option or an unreadable file, and 3 if the report couldn't be written. If its reader goes away,
@@ -35,7 +36,7 @@ This is examples/small.txt:
 | `row KEY...` | The next row wire, with `--` at each empty crossing. All rows have the same length. |
 | `pin KEY...` | These keys mustn't move. |
 | `reach ROWS COLUMNS KEY...` | These keys may be put only where those rows cross those columns. |
-| `essential WEIGHT KEY...` | A shortcut that no swap or move may break. If it's troubled, fixing it comes first. |
+| `essential WEIGHT KEY...` | A shortcut that no swap or move may break. If it's troubled, fixing it comes first, unless `--min-weight` leaves it out. |
 | `shortcut WEIGHT KEY...` | Any other shortcut. A swap or move may break it, to fix something that matters more. |
 | `typing WEIGHT KEY...` | Keys that overlap in fast typing. They're weighed just as a shortcut is. |
 
@@ -90,6 +91,22 @@ adds about 2 seconds for 300 listed combinations, and 30 to 60 seconds for 5,000
 the laptop takes 0.4 seconds in all. That search grows with the empty crossings, and with the moves
 that tie: 144 keys with 300 combinations take 5 seconds with 16 empty crossings, and 8 with 112.
 
+## Leaving out light combinations
+`--min-weight N` tries a cut-off without editing the description. N is a whole number, 1 or more. A
+listed combination is **light** if its weight is less than N, and each listing of the same keys goes
+by its own weight. Light combinations aren't explained, named or added to any total, and their weight
+counts for nothing in choosing a step. So a step may trouble them without saying so. If any were left
+out, the report says how many:
+
+    Troubled: 2 of 4 listed combinations (1 essential), weight 140 of 250
+    Left out: 1 listed combination lighter than 20
+
+If its steps then fix the rest, it ends with `Every combination of weight 20 or more is now clean.`
+The tables still count every combination of keys, and a mistake on a light line is still a mistake.
+
+An essential shortcut can be light too. It isn't reported then, even if it's troubled, and no step
+is made to fix it. But no step may break it, so it can still rule out a step that would help others.
+
 ## What's proved
 These hold for every keyboard, whenever the program gives an answer.
 
@@ -97,6 +114,11 @@ These hold for every keyboard, whenever the program gives an answer.
 each pin, each reach line with its wires and keys, and each combination with its kind, weight and
 keys, and it has no others. Every key starts within its reach. The proof splits lines at LF and
 words at ASCII white space, whatever your editor shows.
+
+**The cut-off.** Just the listings that weigh less than `--min-weight` are left out, and the rest
+keep their order. If none is light, the keyboard that's searched and reported on is the same as
+without the option. Below, the troubled lists, the totals and a step's merits are those of the
+listings that are left in, while the promises not to break an essential shortcut cover light ones too.
 
 **Ambiguity.**
 - An empty crossing is never a phantom, even if a move has emptied it. Every phantom or masked key
@@ -127,7 +149,7 @@ words at ASCII white space, whatever your editor shows.
   and where a move goes.
 - The "fixes" and "breaks" lines name just the combinations that the step changes, and no essential
   shortcut is ever on a "breaks" line.
-- The troubled totals and the closing lines are right.
+- The troubled totals, the "Left out" line and the closing lines are right.
 - The cells of the tables are right: the counts, and the grid after the last step, which has every
   key at its new place and `--` everywhere else. That grid's own counts follow it if any step was a
   move, and not otherwise.
@@ -138,10 +160,11 @@ words at ASCII white space, whatever your editor shows.
   something other than what you see.
 - That two different combinations are never printed alike.
 - Turning the cells of the tables into aligned lines, and the report's first line.
-- The command itself: its options, reading the input, joining and printing the report's three
-  sections, and its exit codes.
+- The command itself: its options, reading the input, applying the cut-off that you gave, joining
+  and printing the report's three sections, and its exit codes.
 - That the program as a whole finishes without a crash, and how long it takes.
 
 Besides fixed examples, the tests draw descriptions of up to 4 rows and 5 columns and run the command
-on them, with and without `--moves`. src/audit.tests reads every line of each report, and checks it
-against a plain model of the wiring. The scripts in test/ run the built program on up to 144 keys.
+on them, with and without `--moves` and `--min-weight`. src/audit.tests reads every line of each
+report, and checks it against a plain model of the wiring. The scripts in test/ run the built program
+on up to 144 keys, and on over 900 listed combinations.
