@@ -117,8 +117,9 @@ words at ASCII white space, whatever your editor shows.
 
 **The cut-off.** Just the listings that weigh less than `--min-weight` are left out, and the rest
 keep their order. If none is light, the keyboard that's searched and reported on is the same as
-without the option. Below, the troubled lists, the totals and a step's merits are those of the
-listings that are left in, while the promises not to break an essential shortcut cover light ones too.
+without the option. No step breaks an essential shortcut, even a light one. Apart from that, the
+promises below about steps and the report ignore light listings. So the report can say "No swaps are
+needed." while a light listing is troubled, even an essential one.
 
 **Ambiguity.**
 - An empty crossing is never a phantom, even if a move has emptied it. Every phantom or masked key
@@ -130,15 +131,16 @@ listings that are left in, while the promises not to break an essential shortcut
 
 **Swaps and moves.**
 - Wherever you stop in the list of steps, every key is on a crossing of its own, within its reach,
-  and no pinned key has moved. Each essential shortcut that was clean at the start or after an
-  earlier step is still clean. One that had no phantom still has none, even if it's ambiguous.
+  and no pinned key has moved.
+- No step breaks an essential shortcut: once it's clean it stays clean, and once it has no phantom
+  it gets none. But one that already has a phantom isn't protected, and may get more, or other ones.
 - A swap exchanges just its two keys. A move takes just its key to a crossing that's empty by then,
   and is only suggested if moves are allowed.
 - Each step fixes an essential shortcut or lowers the troubled weight, on the grid as it then stands.
-  It's the best single step that's allowed, with ties broken as NOTES.md says. For that, a swap is
-  taken to change no count, since it leaves keys on the same crossings.
-- The search ends, and keeps to `--max-swaps`. Unless that stops it, no allowed step that would help
-  is left.
+  It's the best single step that's allowed, by the ranking in NOTES.md. The proof assumes that a
+  swap changes no count of ambiguous combinations, since the same crossings still have keys.
+- The search ends, and keeps to `--max-swaps`. Unless that stops it, no single allowed step that
+  would help is left. Two steps together still might.
 
 **The report's text,** which src/wording.stet spells out:
 - The troubled list has just the ambiguous combinations, once for each time that they're listed,
@@ -147,8 +149,9 @@ listings that are left in, while the promises not to break an essential shortcut
   combination holds it, and otherwise a phantom.
 - The printed steps are the search's, in order. They give each key's place just before that step,
   and where a move goes.
-- The "fixes" and "breaks" lines name just the combinations that the step changes, and no essential
-  shortcut is ever on a "breaks" line.
+- The "fixes" lines name just the listed combinations that the step turns from ambiguous to clean,
+  and the "breaks" lines those that it turns from clean to ambiguous. One that stays ambiguous is on
+  neither, even if it gains a phantom. No essential shortcut is ever on a "breaks" line.
 - The troubled totals, the "Left out" line and the closing lines are right.
 - The cells of the tables are right: the counts, and the grid after the last step, which has every
   key at its new place and `--` everywhere else. That grid's own counts follow it if any step was a
