@@ -629,3 +629,127 @@ test "a mistake on a light line is still a mistake" with scenarios {
 test "--min-weight changes nothing if nothing is light" with scenarios {
   expect_report("--min-weight {each(1, 10)}", small, small_report)
 }
+
+// Swapping C with D would fix A+B+D, and turn the phantom Y into Power and Z.
+test "no swap gives an essential shortcut a new phantom just for weight" with scenarios {
+  input = """
+    row A B X
+    row C -- Y
+    row D Power Z
+    pin A B X Y Z Power
+    essential 9 A B X C
+    typing 1 A B D
+
+    """
+  expect_report("", input, """
+    8 keys on 3 rows and 3 columns
+
+    Keys held  Combinations  Clean  Ambiguous
+            1             8      8          0
+            2            28     28          0
+            3            56     36         20
+            4            70      9         61
+            5            56      0         56
+
+    Troubled: 2 of 2 listed combinations (1 essential), weight 10 of 10
+
+    A+B+X+C (essential, weight 9)
+      phantom Y: row 1 -[C]- column 0 -[A]- row 0 -[X]- column 2
+
+    A+B+D (typing, weight 1)
+      phantom Power: row 2 -[D]- column 0 -[A]- row 0 -[B]- column 1
+
+    No single allowed swap improves on that.
+      still troubled: A+B+X+C (essential, weight 9)
+      still troubled: A+B+D (typing, weight 1)
+
+    """)
+}
+
+test "a step may take a phantom from an essential shortcut and leave it another" with scenarios {
+  input = """
+    row A B X
+    row C Power Y
+    row D -- --
+    pin A B X C Y
+    essential 9 A B X C
+    typing 1 Power Y B
+
+    """
+  expect_report("--moves", input, """
+    7 keys on 3 rows and 3 columns
+
+    Keys held  Combinations  Clean  Ambiguous
+            1             7      7          0
+            2            21     21          0
+            3            35     23         12
+            4            35      8         27
+            5            21      0         21
+
+    Troubled: 2 of 2 listed combinations (1 essential), weight 10 of 10
+
+    A+B+X+C (essential, weight 9)
+      phantom Power: row 1 -[C]- column 0 -[A]- row 0 -[B]- column 1
+      phantom Y: row 1 -[C]- column 0 -[A]- row 0 -[X]- column 2
+
+    Power+Y+B (typing, weight 1)
+      phantom X: row 0 -[B]- column 1 -[Power]- row 1 -[Y]- column 2
+
+    Make these changes in order. You can stop after any of them.
+
+    1. Move Power (row 1, column 1) to row 2, column 1
+      fixes Power+Y+B (typing, weight 1)
+      now troubled: 1 of 2 listed combinations (1 essential), weight 9 of 10
+
+    The grid after these changes:
+
+    row  A  B      X
+    row  C  --     Y
+    row  D  Power  --
+
+    The counts after these changes:
+
+    Keys held  Combinations  Clean  Ambiguous
+            1             7      7          0
+            2            21     21          0
+            3            35     27          8
+            4            35      9         26
+            5            21      0         21
+
+    No single allowed swap or move improves on that.
+      still troubled: A+B+X+C (essential, weight 9)
+
+    """)
+}
+
+test "no move gives a light essential shortcut a new phantom just for weight" with scenarios {
+  input = """
+    row A B X
+    row C D --
+    row Power E F
+    pin A B X C D E F
+    essential 1 A B X C
+    typing 10 Power E A
+
+    """
+  expect_report("--moves --min-weight 10", input, """
+    8 keys on 3 rows and 3 columns
+
+    Keys held  Combinations  Clean  Ambiguous
+            1             8      8          0
+            2            28     28          0
+            3            56     36         20
+            4            70      9         61
+            5            56      0         56
+
+    Troubled: 1 of 1 listed combination (0 essential), weight 10 of 10
+    Left out: 1 listed combination lighter than 10
+
+    Power+E+A (typing, weight 10)
+      phantom B: row 0 -[A]- column 0 -[Power]- row 2 -[E]- column 1
+
+    No single allowed swap or move improves on that.
+      still troubled: Power+E+A (typing, weight 10)
+
+    """)
+}

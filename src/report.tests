@@ -80,6 +80,35 @@ test "shows what a swap costs as well as what it fixes" {
     """
 }
 
+// The swap puts C between F and I. A+C+D+I keeps its phantoms, and C+D+E+F gets new ones.
+test "names the new phantoms of each essential listing that isn't light, in order" {
+  var keyboard = parse("""
+    row A B C
+    row D E F
+    row G H I
+    pin A B D E F H I
+    essential 2 A B E G H
+    essential 3 B E G H
+    essential 2 A C D I
+    essential 2 A C D
+    essential 1 C D E F
+    shortcut 2 C D E F
+    typing 2 A B C
+    """)
+  keyboard.leave_out_lighter_than(2)
+  expect suggestions(keyboard, none, may_move: false).contains("""
+    1. Swap C (row 0, column 2) with G (row 2, column 0)
+      fixes A+C+D (essential, weight 2)
+      breaks A+B+C (typing, weight 2)
+      new phantom F in B+E+G+H (essential, weight 3)
+      new phantom I in B+E+G+H (essential, weight 3)
+      new phantom F in A+B+E+G+H (essential, weight 2)
+      new phantom C in A+B+E+G+H (essential, weight 2)
+      new phantom I in A+B+E+G+H (essential, weight 2)
+      now troubled: 5 of 6 listed combinations (3 essential), weight 11 of 13
+    """)
+}
+
 test "says why there are no swaps" {
   left = "  still troubled: A+B+D (shortcut, weight 2)\n"
   expect suggestions(parse("row A"), none, may_move: false) == "No swaps are needed.\n"

@@ -143,6 +143,18 @@ test "a light essential shortcut that a step happens to fix stays fixed" {
   expect suggestions(description + "essential 1 D E H", min_weight: 2) == ["CH"]
 }
 
+// A+B+D keeps its place, but the key on its fourth corner would change from E to F.
+test "a swap of two other keys gives a new phantom only if it fixes an essential shortcut" {
+  description = "row A B C\nrow D E F\npin A B C D\nessential {each(1, 5)} A B D\n"
+  expect suggestions(description + "shortcut 9 A C F", min_weight: 2) == []
+  expect suggestions(description + "essential 2 A C F", min_weight: 2) == ["EF"]
+}
+
+test "fixing a light essential shortcut doesn't excuse a new phantom" {
+  description = "row A B C\nrow D E F\npin A B C D\nessential 5 A B D\n"
+  expect suggestions(description + "shortcut 9 A C F\nessential 1 A C F", min_weight: 2) == []
+}
+
 // Small weights make ties common.
 fn random_description(seed: u64) -> Text {
   var rng = random.new(seed), text = ""
