@@ -49,6 +49,27 @@ fn Grid.keeps_essentials(self, before: Grid, given: Description) -> Bool {
   })
 }
 
+// The names of the keys that a scan finds, by row and then column.
+fn Grid.reading(self, listing: Listing) -> List<Text> {
+  model.scan(@keys(), @held(listing)).map(key => @name_at(key))
+}
+
+fn Grid.new_phantoms(self, before: Grid, listing: Listing) -> List<Text> {
+  was_read = before.reading(listing)
+  @reading(listing).filter(name => not was_read.has(name))
+}
+
+// A step may add a phantom to any essential listing only if it fixes one that isn't light.
+fn Grid.excuses_phantoms(self, before: Grid, given: Description, min_weight: Int) -> Bool {
+  essentials = given.listings.filter(listing => listing.kind == "essential")
+  essentials.all(listing => @new_phantoms(before, listing).is_empty())
+    or essentials.any(
+      listing => listing.weight >= min_weight
+        and before.troubles(listing)
+        and not @troubles(listing)
+    )
+}
+
 fn Grid.keeps_pins(self, given: Description) -> Bool {
   start = Grid { rows: given.grid }
   given.pins.all(name => @place_of(name) == start.place_of(name))
@@ -268,12 +289,18 @@ fn Reader.check_step(
   troubled = after.troubled(listings)
   broken = troubled.filter(listing => not before.troubles(listing))
   expect after.keeps_pins(given) and after.is_within_reach(given)
-  expect after.keeps_essentials(before, given)
+  expect after.keeps_essentials(before, given) and after.excuses_phantoms(before, given, min_weight)
   expect gain(was_troubled, troubled) > (0, 0)
   expect gain(was_troubled, troubled) == gains(given, may_move, min_weight, before).max()
 
   @expect_titles("fixes", was_troubled.filter(listing => not after.troubles(listing)))
   @expect_titles("breaks", broken)
+  for listing in troubled.filter(listing => listing.kind == "essential") {
+    for name in after.new_phantoms(before, listing) {
+      @expect_titles("new phantom {name} in", [listing])
+    }
+  }
+
   @expect_lines(["  now troubled: {summary(troubled, listings)}", ""])
   after
 }
@@ -297,7 +324,7 @@ fn gain(was_troubled: [Listing], troubled: [Listing]) -> (Int, i128) {
   )
 }
 
-// The gain of each step that keeps to the pins and the reach, and breaks no essential shortcut.
+// The gain of each step that keeps to the pins, the reach and the rules for essential shortcuts.
 fn gains(given: Description, may_move: Bool, min_weight: Int, grid: Grid) -> List<(Int, i128)> {
   listings = without_light(given, min_weight)
   was_troubled = grid.troubled(listings)
@@ -308,6 +335,7 @@ fn gains(given: Description, may_move: Bool, min_weight: Int, grid: Grid) -> Lis
       after = grid.exchanged(first, second)
       if not after.keeps_pins(given) or not after.is_within_reach(given) { continue }
       if not after.keeps_essentials(grid, given) { continue }
+      if not after.excuses_phantoms(grid, given, min_weight) { continue }
       found.push(gain(was_troubled, after.troubled(listings)))
     }
   }

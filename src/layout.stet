@@ -1,7 +1,7 @@
 // Where each key is, and how much trouble that gives the listed combinations.
 import ./ambiguity { has_phantom, is_ambiguous, is_clean, reads_as_held }
 import ./keyboard { Combination, KeyId, Keyboard }
-import ./matrix { Crossing, Matrix }
+import ./matrix { Crossing, Matrix, reads_pressed }
 import ./reach { are_within }
 
 // The grid as it stands. `matrix.keys` has the crossing of each key, by its KeyId.
@@ -24,6 +24,31 @@ pub spec fn Layout.keeps_clean(self, combination: Combination) -> Bool {
 pub spec fn Layout.reads_right(self, combination: Combination) -> Bool {
   combination.is_among(@matrix.keys.size)
     and reads_as_held(@matrix, combination.keys.map(key => @matrix.keys[key]))
+}
+
+// Whether the key reads as pressed, wherever it is now, though the combination doesn't hold it.
+pub spec fn Layout.is_phantom(self, combination: Combination, key: KeyId) -> Bool {
+  combination.is_among(@matrix.keys.size)
+    and key < @matrix.keys.size
+    and not combination.keys.has(key)
+    and reads_pressed(combination.keys.map(each => @matrix.keys[each]), @matrix.keys[key])
+}
+
+pub spec fn Layout.is_new_phantom(
+  self,
+  before: Layout,
+  combination: Combination,
+  key: KeyId,
+) -> Bool {
+  @is_phantom(combination, key) and not before.is_phantom(combination, key)
+}
+
+// The new phantoms, by row and then column.
+pub spec fn Layout.phantoms_since(self, before: Layout, combination: Combination) -> [KeyId] {
+  List
+    .filled_by(@matrix.keys.size, key => KeyId(key))
+    .filter(key => @is_new_phantom(before, combination, key))
+    .sorted_by(key => (@matrix.keys[key].row, @matrix.keys[key].column))
 }
 
 // Returns the layout that the developer gave.

@@ -50,7 +50,7 @@ test "drawn descriptions lead to every kind of line" with scenarios {
     )
     for start in [
       "  phantom", "  masked", "  fixes", "  breaks", "  still troubled", "3. Swap", "No swaps",
-      "No single", "The search stopped", "Every listed",
+      "No single", "The search stopped", "Every listed", "  new phantom",
     ] {
       expect reports.any(report => report.contains("\n{start}"))
     }

@@ -48,6 +48,28 @@ pub spec fn keeps_essentials(keyboard: Keyboard, before: Layout, after: Layout) 
     and breaks_no_essential(before, after, keyboard.light)
 }
 
+pub spec fn fixes_an_essential(before: Layout, after: Layout, listed: [Combination]) -> Bool {
+  any each in listed {
+    each.kind is :essential and not before.keeps_clean(each) and after.keeps_clean(each)
+  }
+}
+
+// Whether no essential shortcut gets a phantom that it didn't have.
+pub spec fn adds_no_phantom(before: Layout, after: Layout, listed: [Combination]) -> Bool {
+  every each in listed {
+    if each.kind is :essential {
+      every key: KeyId { not after.is_new_phantom(before, each, key) }
+    }
+  }
+}
+
+// A new phantom, even in a light essential shortcut, is only worth the fix of one that isn't light.
+pub spec fn justifies_phantoms(keyboard: Keyboard, before: Layout, after: Layout) -> Bool {
+  fixes_an_essential(before, after, keyboard.combinations)
+    or (adds_no_phantom(before, after, keyboard.combinations)
+      and adds_no_phantom(before, after, keyboard.light))
+}
+
 // Whatever the cut-off, the same essential shortcuts are protected as without one.
 pub proof fn cut_off_keeps_essentials(
   keyboard: Keyboard,
@@ -89,6 +111,7 @@ pub spec fn Step.is_good_after(self, keyboard: Keyboard, before: Layout, may_mov
     and @layout.is_within_reach(keyboard)
     and keeps_pins(keyboard, before, @layout)
     and improves(keyboard, before, @layout)
+    and justifies_phantoms(keyboard, before, @layout)
 }
 
 pub spec fn has_no_good_step(keyboard: Keyboard, layout: Layout, may_move: Bool) -> Bool {

@@ -196,6 +196,10 @@ fn reads_right(places: [Crossing], listed: Combination) -> Bool {
   model.scan(places, listed.keys.map(key => places[key])).size == listed.keys.size
 }
 
+fn keys_read(places: [Crossing], listed: Combination) -> Set<KeyId> {
+  Set.of(model.scan(places, listed.keys.map(key => places[key])).filter_map(at => places.find(at)))
+}
+
 fn ambiguous_triples_in(places: [Crossing]) -> Int {
   model.subsets(places, 3).count(held => held.size == 3 and model.is_ambiguous(places, held))
 }
@@ -239,9 +243,8 @@ fn plain_suggestions(
   min_weight: Int,
 ) -> List<Text> {
   clean = clean_in(keyboard, places)
-  working = keyboard.combinations.filter(
-    listed => listed.kind is :essential and reads_right(places, listed)
-  )
+  essential = keyboard.combinations.filter(listed => listed.kind is :essential)
+  working = essential.filter(listed => reads_right(places, listed))
   helpful = all_steps(keyboard, places, may_move).filter(((_, moved)) => {
     now_clean = clean_in(keyboard, moved)
     keyboard.pinned.all(key => moved[key] == places[key])
@@ -249,6 +252,8 @@ fn plain_suggestions(
       and clean.all(listed => listed.kind is not :essential or now_clean.has(listed))
       and working.all(listed => reads_right(moved, listed))
       and score(now_clean, min_weight) > score(clean, min_weight)
+      and (score(now_clean, min_weight).0 > score(clean, min_weight).0
+        or essential.all(listed => keys_read(places, listed).has_all(keys_read(moved, listed))))
   })
 
   (name, next) = helpful.min_by(((_, moved)) => {

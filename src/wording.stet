@@ -123,6 +123,21 @@ pub proof fn changes_are_told(keyboard: Keyboard, before: Layout, step: Step, li
   claim if listed.kind is :essential { not broken.has(listed) }
 }
 
+pub spec fn new_phantom_line(keyboard: Keyboard, listed: Combination, key: KeyId) -> [u8] {
+  "  new phantom ".bytes + name(keyboard, key) + " in " + title(keyboard, listed) + "\n"
+}
+
+pub spec fn new_phantom_lines(
+  keyboard: Keyboard,
+  before: Layout,
+  after: Layout,
+  troubled: [Combination],
+) -> [u8] {
+  troubled.filter(listed => listed.kind is :essential).flat_map(listed => {
+    after.phantoms_since(before, listed).flat_map(key => new_phantom_line(keyboard, listed, key))
+  })
+}
+
 pub spec fn action(keyboard: Keyboard, before: Layout, change: Change) -> [u8] {
   match change {
     :swap(first, second) => "Swap ".bytes
@@ -140,6 +155,7 @@ pub spec fn step_lines(keyboard: Keyboard, before: Layout, step: Step) -> [u8] {
   action(keyboard, before, step.change)
     + titles(keyboard, "fixes", only_troubled_in(keyboard, before, after))
     + titles(keyboard, "breaks", only_troubled_in(keyboard, after, before))
+    + new_phantom_lines(keyboard, before, after, after.ranked_troubles(keyboard))
     + "  now troubled: "
     + summary(keyboard, after.ranked_troubles(keyboard))
     + "\n\n"
