@@ -9,7 +9,8 @@
 
 ## Rules that must always hold
 A step is a swap of two keys or, with `--moves`, a move of one key to an empty crossing. A listing
-is light if its own weight is less than `--min-weight`.
+is light if its own weight is less than `--min-weight`. A phantom is new if that key, by name,
+wasn't a phantom of that shortcut just before the step.
 
 1. A crossing with no key on it is never reported as a phantom key. One that a move has emptied
    never counts as one.
@@ -26,6 +27,9 @@ is light if its own weight is less than `--min-weight`.
 8. Wherever I stop in the plan, every key is within its reach.
 9. Without `--min-weight`, or when nothing is light, the cut-off changes nothing in the report.
 10. A combination that weighs `--min-weight` or more is never left out.
+11. A step that fixes no essential shortcut never gives one a new phantom, even a light one. Fixing
+    a light one doesn't count.
+12. Every new phantom of an essential shortcut that isn't light is named under its step.
 
 ## Other rules
 - A line ends with LF or CR LF. Any other line break within a line, such as a bare CR, is a mistake,
@@ -47,9 +51,10 @@ is light if its own weight is less than `--min-weight`.
 - "No swaps are needed." reads the same with `--moves`, and when light combinations were left out.
 - Each step is judged on the grid as it then stands. So the plan is safe to stop anywhere, but not
   to reorder or pick from.
-- Fixing an essential shortcut that isn't light comes before any weight. While one shows phantoms, a
-  step may change which they are. One may be left troubled, if it would take two steps at once to
-  fix it, or a step that gave it its first phantom.
+- Fixing an essential shortcut that isn't light comes before any weight. One may be left troubled,
+  if it would take two steps at once to fix it, or a step that gave it its first phantom.
+- "new phantom" lines come just above "now troubled". Their listings are in the order of troubled
+  ones, and each one's phantoms go by row and then column, on the grid after the step.
 - If a step happens to fix a light essential shortcut, no later step breaks it again.
 - Light combinations count for nothing in choosing among the allowed steps. Of those that fix an
   essential shortcut or lower the troubled weight, the one that's suggested:

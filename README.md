@@ -77,6 +77,12 @@ The search takes the best single step again and again, until none helps, so it c
 needs two at once. Make the steps in order. A step can trouble combinations that you didn't list, so
 list every one that you care about.
 
+A step may give an essential shortcut that already has phantoms a **new** one, which is a key that
+wasn't among them just before. It may do so only if it also fixes an essential shortcut, and then it
+has a line for each:
+
+      new phantom F in A+B+D (essential, weight 1)
+
 A step is a swap of two keys, which changes which combinations are ambiguous and not how many. With
 `--moves`, it may also be a move of one key to an empty crossing:
 
@@ -105,7 +111,9 @@ If its steps then fix the rest, it ends with `Every combination of weight 20 or 
 The tables still count every combination of keys, and a mistake on a light line is still a mistake.
 
 An essential shortcut can be light too. It isn't reported then, even if it's troubled, and no step
-is made to fix it. But no step may break it, so it can still rule out a step that would help others.
+is made to fix it. But no step may break it, or give it a new phantom without fixing an essential
+shortcut that isn't light, so it can still rule out a step that would help others. Its new phantoms
+aren't named.
 
 ## What's proved
 These hold for every keyboard, whenever the program gives an answer.
@@ -117,9 +125,10 @@ words at ASCII white space, whatever your editor shows.
 
 **The cut-off.** Just the listings that weigh less than `--min-weight` are left out, and the rest
 keep their order. If none is light, the keyboard that's searched and reported on is the same as
-without the option. No step breaks an essential shortcut, even a light one. Apart from that, the
-promises below about steps and the report ignore light listings. So the report can say "No swaps are
-needed." while a light listing is troubled, even an essential one.
+without the option. No step breaks an essential shortcut, even a light one, or gives one a new
+phantom without fixing one that isn't light. Apart from that, the promises below about steps and the
+report ignore light listings. So the report can say "No swaps are needed." while a light listing is
+troubled, even an essential one.
 
 **Ambiguity.**
 - An empty crossing is never a phantom, even if a move has emptied it. Every phantom or masked key
@@ -133,7 +142,8 @@ needed." while a light listing is troubled, even an essential one.
 - Wherever you stop in the list of steps, every key is on a crossing of its own, within its reach,
   and no pinned key has moved.
 - No step breaks an essential shortcut: once it's clean it stays clean, and once it has no phantom
-  it gets none. But one that already has a phantom isn't protected, and may get more, or other ones.
+  it gets none. One that has phantoms gets a new one only from a step that fixes an essential
+  shortcut.
 - A swap exchanges just its two keys. A move takes just its key to a crossing that's empty by then,
   and is only suggested if moves are allowed.
 - Each step fixes an essential shortcut or lowers the troubled weight, on the grid as it then stands.
@@ -152,6 +162,8 @@ needed." while a light listing is troubled, even an essential one.
 - The "fixes" lines name just the listed combinations that the step turns from ambiguous to clean,
   and the "breaks" lines those that it turns from clean to ambiguous. One that stays ambiguous is on
   neither, even if it gains a phantom. No essential shortcut is ever on a "breaks" line.
+- The "new phantom" lines name every new phantom of every essential listing, and no other key. The
+  listings are in the order of the troubled list, and their phantoms by row and then column.
 - The troubled totals, the "Left out" line and the closing lines are right.
 - The cells of the tables are right: the counts, and the grid after the last step, which has every
   key at its new place and `--` everywhere else. That grid's own counts follow it if any step was a

@@ -1,7 +1,8 @@
 // Where each key is, and how much trouble that gives the listed combinations.
 import ./ambiguity { has_phantom, is_ambiguous, is_clean, reads_as_held }
 import ./keyboard { Combination, KeyId, Keyboard }
-import ./matrix { Crossing, Matrix, reads_pressed }
+import ./matrix { Crossing, Matrix, are_distinct, reads_pressed }
+import ./nets { Nets }
 import ./reach { are_within }
 
 // The grid as it stands. `matrix.keys` has the crossing of each key, by its KeyId.
@@ -34,6 +35,10 @@ pub spec fn Layout.is_phantom(self, combination: Combination, key: KeyId) -> Boo
     and reads_pressed(combination.keys.map(each => @matrix.keys[each]), @matrix.keys[key])
 }
 
+pub proof fn phantom_is_trouble(layout: Layout, combination: Combination, key: KeyId) {
+  claim if layout.is_phantom(combination, key) { not layout.keeps_clean(combination) }
+}
+
 pub spec fn Layout.is_new_phantom(
   self,
   before: Layout,
@@ -41,14 +46,6 @@ pub spec fn Layout.is_new_phantom(
   key: KeyId,
 ) -> Bool {
   @is_phantom(combination, key) and not before.is_phantom(combination, key)
-}
-
-// The new phantoms, by row and then column.
-pub spec fn Layout.phantoms_since(self, before: Layout, combination: Combination) -> [KeyId] {
-  List
-    .filled_by(@matrix.keys.size, key => KeyId(key))
-    .filter(key => @is_new_phantom(before, combination, key))
-    .sorted_by(key => (@matrix.keys[key].row, @matrix.keys[key].column))
 }
 
 // Returns the layout that the developer gave.
@@ -126,6 +123,57 @@ pub fn Layout.shows_phantom(self, combination: Combination) -> Bool {
   claim result == not @reads_right(combination)
 
   has_phantom(@matrix, @held(combination))
+}
+
+spec fn Layout.place(self, key: KeyId) -> (Int, Int) {
+  crossing = @matrix.keys.get(key) else return (-1, -1)
+  (crossing.row, crossing.column)
+}
+
+// The new phantoms, by row and then column.
+pub spec fn Layout.phantoms_since(self, before: Layout, combination: Combination) -> [KeyId] {
+  opaque
+
+  claim every key: KeyId { result.has(key) == @is_new_phantom(before, combination, key) }
+  claim result.strictly_sorted((a, b) => @place(a) < @place(b))
+
+  keys = List.filled_by(@matrix.keys.size, key => KeyId(key))
+  found = keys.filter(key => @is_new_phantom(before, combination, key))
+  prove are_distinct(found)
+  ordered = found.sorted_by(key => @place(key))
+  prove are_distinct(ordered)
+  prove every key in ordered { key < @matrix.keys.size }
+  prove ordered.sorted((a, b) => @place(a) < @place(b))
+  ordered
+}
+
+pub fn Layout.new_phantoms(self, before: Layout, combination: Combination) -> List<KeyId> {
+  proved require combination.is_among(@matrix.keys.size)
+  proved require before.matrix.keys.size == @matrix.keys.size
+  claim every key: KeyId { result.has(key) == @is_new_phantom(before, combination, key) }
+  claim result.strictly_sorted((a, b) => @place(a) < @place(b))
+  claim result == @phantoms_since(before, combination) by {
+    same_members_sorted(
+      result,
+      @phantoms_since(before, combination),
+      (a, b) => @place(a) < @place(b),
+    )
+  }
+
+  nets = Nets(@matrix, @held(combination))
+  old_nets = Nets(before.matrix, before.held(combination))
+  var found = List<KeyId>()
+  for key, crossing in @matrix.keys {
+    invariant are_distinct(found)
+    invariant every done: KeyId {
+      found.has(done) == (done < key and @is_new_phantom(before, combination, done))
+    }
+
+    if not nets.reads_pressed(crossing) or combination.keys.has(key) { continue }
+    if not old_nets.reads_pressed(before.matrix.keys[key]) { found.push(key) }
+  }
+
+  found.sorted_by(key => (@matrix.keys[key].row, @matrix.keys[key].column))
 }
 
 pub spec fn matters_more(a: Combination, b: Combination) -> Bool {

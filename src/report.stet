@@ -162,7 +162,37 @@ fn step_lines(keyboard: Keyboard, before: Layout, step: Step) -> Text {
   action(keyboard, before, step.change)
     + titles(keyboard, "fixes", fixed)
     + titles(keyboard, "breaks", broken)
+    + new_phantom_lines(keyboard, before, step.layout, troubled)
     + "  now troubled: {summary(keyboard, troubled)}\n\n"
+}
+
+fn new_phantom_lines(
+  keyboard: Keyboard,
+  before: Layout,
+  after: Layout,
+  troubled: [Combination],
+) -> Text {
+  proved require before.fits(keyboard), after.fits(keyboard)
+  proved require every listed in troubled { listed.is_among(keyboard.names.size) }
+  claim result == wording.new_phantom_lines(keyboard, before, after, troubled)
+
+  var text = ""
+  for listed in troubled.filter(listed => listed.kind is :essential) {
+    text.add(phantom_lines(keyboard, listed, after.new_phantoms(before, listed)))
+  }
+
+  text
+}
+
+fn phantom_lines(keyboard: Keyboard, listed: Combination, keys: [KeyId]) -> Text {
+  claim result == wording.phantom_lines(keyboard, listed, keys)
+
+  var text = ""
+  for key in keys {
+    text.add("  new phantom {keyboard.names[key]} in {title(keyboard, listed)}\n")
+  }
+
+  text
 }
 
 fn action(keyboard: Keyboard, before: Layout, change: Change) -> Text {

@@ -240,7 +240,8 @@ fn best_step(keyboard: Keyboard, before: Layout, may_move: Bool) -> Step? {
   claim if result is none { has_no_good_step(keyboard, before, may_move) }
 
   was_troubled = keyboard.combinations.map(listed => before.troubles(listed))
-  var best = if may_move { best_move(keyboard, before, was_troubled) } else { Best {} }
+  at_risk = troubled_essentials(keyboard, before)
+  var best = if may_move { best_move(keyboard, before, was_troubled, at_risk) } else { Best {} }
   for first in 0..keyboard.names.size {
     invariant best.is_best_until(keyboard, before, may_move, (1, first, first, 0))
 
@@ -252,18 +253,24 @@ fn best_step(keyboard: Keyboard, before: Layout, may_move: Bool) -> Step? {
       step = Step { change: :swap(first, second), layout: before.swapped(first, second) }
       proof same_order_is_alike(keyboard, before, step)
       gain = gain_of(keyboard, step, before, was_troubled) else continue
-      if gain > best.gain and keeps_light_essentials(keyboard, before, step.layout) {
-        best = Best { step, gain }
-      }
+      if gain <= best.gain or not keeps_light_essentials(keyboard, before, step.layout) { continue }
+      if gain.essentials == 0 and adds_phantom(keyboard, before, step.layout, at_risk) { continue }
+      best = Best { step, gain }
     }
   }
 
   best.step
 }
 
-fn best_move(keyboard: Keyboard, before: Layout, was_troubled: [Bool]) -> Best {
+fn best_move(
+  keyboard: Keyboard,
+  before: Layout,
+  was_troubled: [Bool],
+  at_risk: [Combination],
+) -> Best {
   proved require before.fits(keyboard), before.is_within_reach(keyboard)
   proved require was_troubled == keyboard.combinations.map(listed => not before.keeps_clean(listed))
+  proved require are_troubled_essentials(at_risk, keyboard, before)
   claim result.is_best_until(keyboard, before, true, (1, 0, 0, 0))
 
   triples_before = census.count(before.matrix, 3).ambiguous
@@ -286,6 +293,10 @@ fn best_move(keyboard: Keyboard, before: Layout, was_troubled: [Bool]) -> Best {
         // Triples only break ties, and are slow to count.
         if gain <= Gain {} or gain < Gain { ..best.gain, triples: 0 } { continue }
         if not keeps_light_essentials(keyboard, before, step.layout) { continue }
+        if gain.essentials == 0 and adds_phantom(keyboard, before, step.layout, at_risk) {
+          continue
+        }
+
         gain.triples = triples_before - census.count(step.layout.matrix, 3).ambiguous
         if gain > best.gain { best = Best { step, gain } }
       }
@@ -308,8 +319,37 @@ fn keeps_light_essentials(keyboard: Keyboard, before: Layout, after: Layout) -> 
   true
 }
 
-// Returns none if the step breaks an essential shortcut. It leaves the light ones, and the triples,
-// to its caller.
+// The essential shortcuts that a step could give a new phantom without breaking them.
+fn troubled_essentials(keyboard: Keyboard, layout: Layout) -> List<Combination> {
+  proved require layout.fits(keyboard)
+  claim are_troubled_essentials(result, keyboard, layout)
+
+  keyboard.combinations.filter(listed => listed.kind is :essential and layout.troubles(listed))
+    + keyboard.light.filter(listed => listed.kind is :essential and layout.troubles(listed))
+}
+
+// No shortcut can be skipped, since even a swap of two keys that it doesn't hold can put another
+// key in its phantom's place.
+fn adds_phantom(keyboard: Keyboard, before: Layout, after: Layout, at_risk: [Combination]) -> Bool {
+  proved require before.fits(keyboard), after.fits(keyboard)
+  proved require are_troubled_essentials(at_risk, keyboard, before)
+  proved require keeps_essentials(keyboard, before, after)
+  claim result
+    == not (adds_no_phantom(before, after, keyboard.combinations)
+      and adds_no_phantom(before, after, keyboard.light))
+
+  proof only_troubled_get_phantoms(keyboard, before, after, at_risk)
+  for at, listed in at_risk {
+    invariant adds_no_phantom(before, after, at_risk[..at])
+
+    if not after.new_phantoms(before, listed).is_empty() { return true }
+  }
+
+  false
+}
+
+// Returns none if the step breaks an essential shortcut. It leaves the light ones, new phantoms and
+// the triples to its caller.
 fn gain_of(keyboard: Keyboard, step: Step, before: Layout, was_troubled: [Bool]) -> Gain? {
   proved require before.fits(keyboard), step.layout.fits(keyboard), step.follows(before)
   proved require was_troubled == keyboard.combinations.map(listed => not before.keeps_clean(listed))

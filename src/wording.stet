@@ -123,8 +123,10 @@ pub proof fn changes_are_told(keyboard: Keyboard, before: Layout, step: Step, li
   claim if listed.kind is :essential { not broken.has(listed) }
 }
 
-pub spec fn new_phantom_line(keyboard: Keyboard, listed: Combination, key: KeyId) -> [u8] {
-  "  new phantom ".bytes + name(keyboard, key) + " in " + title(keyboard, listed) + "\n"
+pub spec fn phantom_lines(keyboard: Keyboard, listed: Combination, keys: [KeyId]) -> [u8] {
+  keys.flat_map(
+    key => "  new phantom ".bytes + name(keyboard, key) + " in " + title(keyboard, listed) + "\n"
+  )
 }
 
 pub spec fn new_phantom_lines(
@@ -133,9 +135,27 @@ pub spec fn new_phantom_lines(
   after: Layout,
   troubled: [Combination],
 ) -> [u8] {
-  troubled.filter(listed => listed.kind is :essential).flat_map(listed => {
-    after.phantoms_since(before, listed).flat_map(key => new_phantom_line(keyboard, listed, key))
-  })
+  troubled
+    .filter(listed => listed.kind is :essential)
+    .flat_map(listed => phantom_lines(keyboard, listed, after.phantoms_since(before, listed)))
+}
+
+// Every new phantom of an essential shortcut that isn't light has a line under its step, since
+// it's in both of the lists that those lines are made from.
+pub proof fn new_phantoms_are_told(
+  keyboard: Keyboard,
+  before: Layout,
+  step: Step,
+  listed: Combination,
+  key: KeyId,
+) {
+  require keyboard.combinations.has(listed), listed.kind is :essential
+  require step.layout.is_new_phantom(before, listed, key)
+  claim step.layout.ranked_troubles(keyboard).has(listed) by {
+    layout.phantom_is_trouble(step.layout, listed, key)
+  }
+
+  claim step.layout.phantoms_since(before, listed).has(key)
 }
 
 pub spec fn action(keyboard: Keyboard, before: Layout, change: Change) -> [u8] {

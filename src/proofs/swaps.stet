@@ -6,7 +6,38 @@ spec fn Gain.measures(self, before: Layout, step: Step, listed: [Combination]) -
     and @weight == clean_weight(after, listed) - clean_weight(before, listed)
     and @stability == -step.moved_weight(listed)
     and @essentials >= 0
+    and (@essentials > 0) == fixes_an_essential(before, after, listed)
     and @stability <= 0
+}
+
+spec fn are_troubled_essentials(found: [Combination], keyboard: Keyboard, layout: Layout) -> Bool {
+  every listed: Combination {
+    found.has(listed)
+      == ((keyboard.combinations.has(listed) or keyboard.light.has(listed))
+        and listed.kind is :essential
+        and not layout.keeps_clean(listed))
+  }
+}
+
+proof fn only_troubled_get_phantoms(
+  keyboard: Keyboard,
+  before: Layout,
+  after: Layout,
+  at_risk: [Combination],
+) {
+  require are_troubled_essentials(at_risk, keyboard, before)
+  require keeps_essentials(keyboard, before, after)
+  claim adds_no_phantom(before, after, at_risk)
+    == (adds_no_phantom(before, after, keyboard.combinations)
+      and adds_no_phantom(before, after, keyboard.light))
+
+  prove every listed: Combination {
+    every key: KeyId {
+      if after.is_phantom(listed, key) { not after.keeps_clean(listed) }
+    }
+  } by {
+    layout.phantom_is_trouble(after, listed, key)
+  }
 }
 
 // Whether it's the best of the good steps whose order is before `next`.
