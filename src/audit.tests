@@ -317,9 +317,14 @@ fn Grid.exchanged(self, a: Crossing, b: Crossing) -> Grid {
   Grid { rows }
 }
 
+// The same keys are one shortcut, however often they're listed, and in whatever order.
+fn essential_shortcuts(listings: [Listing]) -> Set<List<Text>> {
+  Set.of(listings.filter(each => each.kind == "essential").map(each => each.names.sorted()))
+}
+
 fn gain(was_troubled: [Listing], troubled: [Listing]) -> (Int, i128) {
   (
-    essential_count(was_troubled) - essential_count(troubled),
+    essential_shortcuts(was_troubled).size - essential_shortcuts(troubled).size,
     weight(was_troubled) - weight(troubled),
   )
 }

@@ -48,10 +48,26 @@ pub spec fn keeps_essentials(keyboard: Keyboard, before: Layout, after: Layout) 
     and breaks_no_essential(before, after, keyboard.light)
 }
 
+pub spec fn is_essential_fix(before: Layout, after: Layout, listed: Combination) -> Bool {
+  listed.kind is :essential and not before.keeps_clean(listed) and after.keeps_clean(listed)
+}
+
 pub spec fn fixes_an_essential(before: Layout, after: Layout, listed: [Combination]) -> Bool {
-  any each in listed {
-    each.kind is :essential and not before.keeps_clean(each) and after.keeps_clean(each)
+  any each in listed { is_essential_fix(before, after, each) }
+}
+
+// The same keys count once, in whatever order they're listed.
+pub spec fn essentials_fixed(before: Layout, after: Layout, listed: [Combination]) -> Int {
+  claim result >= 0, (result > 0) == fixes_an_essential(before, after, listed)
+
+  last = listed.last() else return 0
+  earlier = listed[..listed.size - 1]
+  is_repeat = any each in earlier {
+    is_essential_fix(before, after, each) and is_permutation(each.keys, last.keys)
   }
+
+  essentials_fixed(before, after, earlier)
+    + if is_essential_fix(before, after, last) and not is_repeat { 1 } else { 0 }
 }
 
 // Whether no essential shortcut gets a phantom that it didn't have.
@@ -142,7 +158,7 @@ pub spec fn Step.triples_saved(self, before: Layout) -> Int {
 pub spec fn Step.merit(self, keyboard: Keyboard, before: Layout) -> (Int, Int, Int, Int) {
   listed = keyboard.combinations
   (
-    clean_essentials(@layout, listed),
+    essentials_fixed(before, @layout, listed),
     clean_weight(@layout, listed),
     -@moved_weight(listed),
     @triples_saved(before),

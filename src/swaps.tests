@@ -206,7 +206,8 @@ fn ambiguous_triples_in(places: [Crossing]) -> Int {
 
 fn score(listings: [Combination], min_weight: Int) -> (Int, Int) {
   counted = listings.filter(listed => listed.weight >= min_weight)
-  (counted.count(listed => listed.kind is :essential), counted.sum(listed => listed.weight))
+  essential = counted.filter(listed => listed.kind is :essential)
+  (Set.of(essential.map(listed => listed.keys.sorted())).size, counted.sum(listed => listed.weight))
 }
 
 // Each step's name and the places after it, in the order that breaks the last ties.
@@ -288,5 +289,23 @@ test "takes the best allowed step for the combinations that aren't light" (
   for may_move in [false, true] {
     expect suggestions(description, none, may_move, min_weight)
       == plain_suggestions(keyboard, keyboard.matrix.keys, may_move, min_weight)
+  }
+}
+
+test "listing an essential shortcut again adds its weight, and nothing else" (seed: u64) {
+  var rng = random.new(seed), as_essential = "", as_typing = ""
+  description = random_description(seed).replace("shortcut", "essential")
+  keyboard = parse(description)
+  for listed in keyboard.combinations.filter(listed => listed.kind is :essential) {
+    for _ in 0..rng.below(4) {
+      names = rng.sample(listed.keys, listed.keys.size).map(key => keyboard.names[key])
+      as_essential.add("essential 1 {names.join(" ")}\n")
+      as_typing.add("typing 1 {names.join(" ")}\n")
+    }
+  }
+
+  for may_move in [false, true] {
+    expect suggestions(description + as_essential, none, may_move)
+      == suggestions(description + as_typing, none, may_move)
   }
 }

@@ -2,11 +2,11 @@ part of swaps
 
 spec fn Gain.measures(self, before: Layout, step: Step, listed: [Combination]) -> Bool {
   after = step.layout
-  @essentials == clean_essentials(after, listed) - clean_essentials(before, listed)
+  @essentials == essentials_fixed(before, after, listed)
     and @weight == clean_weight(after, listed) - clean_weight(before, listed)
     and @stability == -step.moved_weight(listed)
-    and @essentials >= 0
-    and (@essentials > 0) == fixes_an_essential(before, after, listed)
+    and clean_essentials(after, listed) >= clean_essentials(before, listed)
+    and (@essentials > 0) == (clean_essentials(after, listed) > clean_essentials(before, listed))
     and @stability <= 0
 }
 
