@@ -36,7 +36,8 @@ wasn't a phantom of that shortcut just before the step.
   even in a comment.
 - Only spaces and tabs separate words. Outside a comment, any other space is a mistake, such as a
   no-break space. So is a word that's invisible, or that's `--` with invisible characters added.
-- The same keys may be listed as a combination more than once, and each listing counts.
+- The same keys may be listed as a combination more than once. Their weights add up, and the report
+  shows and counts each listing.
 - Troubled combinations are shown with the essential ones first, then the heaviest, and then in the
   order that they were listed.
 - A combination is printed as `Ctrl+Shift+T`, or as `Ctrl + Shift + KP+` if a name has a plus in it.
@@ -58,7 +59,7 @@ wasn't a phantom of that shortcut just before the step.
 - If a step happens to fix a light essential shortcut, no later step breaks it again.
 - Light combinations count for nothing in choosing among the allowed steps. Of those that fix an
   essential shortcut or lower the troubled weight, the one that's suggested:
-  1. fixes the most essential shortcuts; then
+  1. fixes the most essential shortcuts, counting the same keys once in any order; then
   2. leaves the least troubled weight; then
   3. moves keys of the least listed weight; then
   4. leaves the fewest ambiguous three-key combinations on the whole grid, listed or not; then

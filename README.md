@@ -75,7 +75,8 @@ when a path through held keys goes around some key. That key is a **phantom** if
 
 The search takes the best single step again and again, until none helps, so it can miss a fix that
 needs two at once. Make the steps in order. A step can trouble combinations that you didn't list, so
-list every one that you care about.
+list every one that you care about. Listing an essential shortcut again adds to its weight, but it's
+still one shortcut when the search counts how many a step fixes.
 
 A step may give an essential shortcut that already has phantoms a **new** one, which is a key that
 wasn't among them just before. It may do so only if it also fixes an essential shortcut, and then it

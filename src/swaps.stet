@@ -16,7 +16,7 @@ pub data Step { change: Change, layout: Layout }
 
 // Steps are ranked by these fields, in order.
 type Gain {
-  essentials: Int = 0,  // how many essential shortcuts it fixes
+  essentials: Int = 0,  // how many different essential shortcuts it fixes
   weight: i128 = 0,     // the weight that it fixes, less the weight that it breaks
   // Minus the weight of all the combinations that it moves a key of. A key that's used a lot, such
   // as Ctrl, is likely to be in shortcuts that aren't listed too, so it's better left alone.
@@ -374,9 +374,10 @@ fn gain_of(keyboard: Keyboard, step: Step, before: Layout, was_troubled: [Bool])
     gain.measures(before, step, keyboard.combinations) and gain.triples == 0
   }
 
-  var gain = Gain {}
+  var gain = Gain {}, fixed = Set<List<KeyId>>()  // the sorted keys of each essential fix
   for at, listed in keyboard.combinations {
     invariant gain.measures(before, step, keyboard.combinations[..at]), gain.triples == 0
+    invariant are_essential_fixes(fixed, before, step.layout, keyboard.combinations[..at])
 
     match step.change {
       :swap(first, second) => {
@@ -410,7 +411,8 @@ fn gain_of(keyboard: Keyboard, step: Step, before: Layout, was_troubled: [Bool])
     if is_troubled and not was_troubled[at] {
       gain.weight -= listed.weight
     } else if was_troubled[at] and not is_troubled {
-      if listed.kind is :essential { gain.essentials += 1 }
+      proof sorting_finds_repeats(listed.keys)
+      if listed.kind is :essential and fixed.put(listed.keys.sorted()) { gain.essentials += 1 }
       gain.weight += listed.weight
     }
   }

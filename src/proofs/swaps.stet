@@ -10,6 +10,25 @@ spec fn Gain.measures(self, before: Layout, step: Step, listed: [Combination]) -
     and @stability <= 0
 }
 
+spec fn are_essential_fixes(
+  fixed: Set<List<KeyId>>,
+  before: Layout,
+  after: Layout,
+  listed: [Combination],
+) -> Bool {
+  every keys: List<KeyId> {
+    fixed.has(keys) == any each in listed {
+      is_essential_fix(before, after, each) and each.keys.sorted() == keys
+    }
+  }
+}
+
+proof fn sorting_finds_repeats(keys: List<KeyId>) {
+  claim every other: List<KeyId> {
+    (other.sorted() == keys.sorted()) == is_permutation(other, keys)
+  }
+}
+
 spec fn are_troubled_essentials(found: [Combination], keyboard: Keyboard, layout: Layout) -> Bool {
   every listed: Combination {
     found.has(listed)
