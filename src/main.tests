@@ -853,3 +853,18 @@ test "the weights of an essential shortcut's listings still add up" with scenari
 
     """)
 }
+
+test "an invisible character that hides a mistake is pointed out" with scenarios {
+  (rest, message) = each(
+    ("row C A\u{200b}", "'A<U+200B>' differs from the key 'A' only by invisible characters"),
+    ("row C \u{2800}", "a word has a special space or an invisible character in it"),
+    (
+      "pin A\u{200b}",
+      "no key on the grid is named 'A\u{200b}' ('A<U+200B>' has an invisible character in it)",
+    ),
+  )
+  with_tool(() => {
+    expect run_command("", input: "row A B\n{rest}\n")
+      == CommandResult { exit_code: 1, stderr: "phantom-keys: line 2: {message}\n" }
+  })
+}

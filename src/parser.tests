@@ -156,8 +156,19 @@ test "refuses a character that can't be seen, where it would make a key or join 
 }
 
 test "a name may have an invisible character that shapes the others" {
-  name = each("\u{2b06}\u{fe0f}", "\u{645}\u{200c}\u{647}")
+  name = each("\u{2b06}\u{fe0f}", "\u{645}\u{200c}\u{647}", "\u{2801}\u{2800}\u{2803}")
   expect parse("# A comment\u{a0}may have any.\nrow {name}").names == [copy name]
+}
+
+test "shows where the invisible characters are in an unknown keyword" {
+  expect complaint("row A\n\u{2060}pi\u{e0001}n A")
+    .ends_with("' ('<U+2060>pi<U+E0001>n' has an invisible character in it)")
+}
+
+test "says if an unknown key only lacks an invisible character" {
+  expect complaint("row \u{2b06}\u{fe0f}\npin \u{2b06}")
+    == "line 2: no key on the grid is named '\u{2b06}' "
+      + "('\u{2b06}<U+FE0F>' has an invisible character in it)"
 }
 
 // Draws a character outside ASCII that has a Unicode property.
