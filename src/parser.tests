@@ -199,6 +199,83 @@ test "nothing that can't be seen adds, moves or loses a key, unless it's refused
   }
 }
 
+fn invisible_chars() -> List<Char> {
+  bounds = unicode.property_ranges("Default_Ignorable_Code_Point") else panic("Unicode has it")
+  var found: List<Char> = ['\u{2800}']
+  for range in bounds.chunks(2) {
+    for code in range[0]..=range[1] {
+      found.push(Char.of(u32(code)) else panic("it's a character"))
+    }
+  }
+
+  found
+}
+
+test "every invisible character is called that, in every kind of word that it spoils" {
+  line = each(
+    "row C A?",
+    "row C ?",
+    "row C --?",
+    "p?in A",
+    "pin ?A",
+    "typing 1? A",
+    "typing 1 A B?",
+    "reach *? * A",
+    "reach * 0-?1 A",
+    "reach * * A?",
+  )
+  for c in invisible_chars() {
+    message = complaint("row A B\n" + line.replace("?", "{c}"))
+    expect message.starts_with("line 2: ") and message.contains("invisible")
+  }
+}
+
+test "if an invisible character gets a description refused, the message says so" (seed: u64) {
+  var rng = random.new(seed)
+  invisibles = invisible_chars()
+  text = drawn.description(seed).text.replace("\r\n", "\n")
+  for (at, _) in unicode.char_indices(text) {
+    c = if rng.chance(0.2) { '\u{2800}' } else { invisibles[rng.below(invisibles.size)] }
+    message = complaint("{text[..at]}{c}{text[at..]}")
+    expect message == "accepted" or message.contains("invisible")
+  }
+}
+
+fn disguised(edit rng: random.Rng, name: Str, invisibles: [Char]) -> Text {
+  var chars = name.char_list()
+  for _ in 0..rng.below(3) {
+    chars.insert(rng.below(chars.size + 1), invisibles[rng.below(invisibles.size)])
+  }
+
+  chars.map(c => "{c}").join("")
+}
+
+// Marks that change the direction of text are left out, since no name may have one.
+test "names on the grid are accepted just if they all look different" (seed: u64) {
+  var rng = random.new(seed), text = "", seen = List<Text>(), first_repeat: Int? = none
+  invisibles = invisible_chars().filter(c => not c.is_unsafe_to_print())
+  for line_number in 1..=3 {
+    text.add("row")
+    for _ in 0..2 {
+      name = "A a B AB BA é 界 - --- # ⬆ ⠁".words().list()[rng.below(12)]
+      if seen.has(name) and first_repeat is none { first_repeat = line_number }
+      seen.push(name)
+      text.add(" {disguised(edit rng, name, invisibles)}")
+    }
+
+    text.add("\n")
+  }
+
+  line_number = first_repeat else {
+    expect complaint(text) == "accepted"
+    return
+  }
+
+  message = complaint(text)
+  expect message.starts_with("line {line_number}: ")
+  expect message.contains("only by invisible characters") or message.contains("on the grid twice")
+}
+
 test "damaged input doesn't cause a panic" (position: u16, new_byte: u8?) {
   var input = copy sample.bytes
   index = Int(position) % input.size
