@@ -40,7 +40,8 @@ This is examples/small.txt:
 | `shortcut WEIGHT KEY...` | Any other shortcut. A swap or move may break it, to fix something that matters more. |
 | `typing WEIGHT KEY...` | Keys that overlap in fast typing. They're weighed just as a shortcut is. |
 
-A key's name is any word but `--`, and case matters. A weight is a whole number, 1 or more. A listed
+A key's name is any word but `--`, and case matters. It may have invisible characters, as some emoji
+do, but two names can't differ only by those. A weight is a whole number, 1 or more. A listed
 combination may have more than five keys. A line that begins with `#` is a comment. Anywhere else, a
 word that begins with `#` is a key's name, so don't put a comment after a row.
 
@@ -172,8 +173,8 @@ troubled, even an essential one.
 
 ## What's only tested
 - That a valid description is accepted, that a faulty one is refused, and the message for it. That
-  includes refusing a stray line break or an unseen character, which would make a description say
-  something other than what you see.
+  includes refusing a stray line break, an unseen character or two names that differ only by
+  invisible ones, which would make a description say something other than what you see.
 - That two different combinations are never printed alike.
 - Turning the cells of the tables into aligned lines, and the report's first line.
 - The command itself: its options, reading the input, applying the cut-off that you gave, joining

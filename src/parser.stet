@@ -1,11 +1,11 @@
 // Reads a keyboard's description. README.md gives the format.
 part proofs/parser
 
-import unicode
 import ./description {
   begins_with, is_statement, lines_of, lists_combination, gives_combination, gives_combinations,
   gives_grid, gives_pins, gives_reach, gives_span, gives_wires, statements_of,
 }
+import ./invisible
 import ./keyboard { Combination, KeyId, Keyboard, Kind, Weight }
 import ./matrix { Crossing, are_distinct }
 import ./reach { Reach, Span, allows, are_within, is_within }
@@ -16,17 +16,18 @@ pub const empty_crossing = "--"
 pub type Problem =
   | not_utf8
   | stray_line_break
-  | control_character
+  | control_character(Text)
   | unseen_character
   | unknown_keyword(Text)
   | uneven_row(found: Int, expected: Int)
   | placed_twice(Text)
+  | looks_alike(name: Text, earlier: Text)
   | empty_grid
-  | bad_weight
+  | bad_weight(Text)
   | no_keys
-  | unknown_key(Text)
+  | unknown_key(name: Text, lookalike: Text?)
   | listed_twice(Text)
-  | bad_wires(Axis)
+  | bad_wires(Axis, Text)
   | backward_range(Text)
   | unknown_wire(Axis, Text)
   | out_of_reach(Text, Crossing)
@@ -42,19 +43,27 @@ fn Problem.message(self) -> Text {
   match self {
     :not_utf8 => "the text isn't UTF-8"
     :stray_line_break => "this line has a line break in it that isn't LF or CR LF"
-    :control_character => "a word has a control character in it"
+    :control_character(word) => "a word has a control character in it" + invisible.note(word)
     :unseen_character => "a word has a special space or an invisible character in it"
     :unknown_keyword(word) =>
       "expected row, pin, reach, essential, shortcut or typing, but found '{word}'"
+        + invisible.note(word)
     :uneven_row(found, expected) =>
       "this row has {found.with_noun("crossing")}, but the first has {expected}"
     :placed_twice(name) => "'{name}' is on the grid twice (an empty crossing is {empty_crossing})"
+    :looks_alike(name, earlier) =>
+      "'{invisible.spell_out(name)}' differs from the key '{invisible.spell_out(earlier)}' "
+        + "only by invisible characters"
     :empty_grid => "the grid has no keys: add a line such as 'row Esc Q W'"
-    :bad_weight => "expected a weight, which is a whole number from 1 to 2^63 - 1"
+    :bad_weight(word) =>
+      "expected a weight, which is a whole number from 1 to 2^63 - 1" + invisible.note(word)
     :no_keys => "expected at least one key"
-    :unknown_key(name) => "no key on the grid is named '{name}'"
+    :unknown_key(name, lookalike) => "no key on the grid is named '{name}'"
+      + invisible.note(name)
+      + invisible.note(lookalike else "")
     :listed_twice(name) => "'{name}' is listed twice"
-    :bad_wires(axis) => "expected * or a list of {axis.name}s, such as 2 or 0,4-6"
+    :bad_wires(axis, part) =>
+      "expected * or a list of {axis.name}s, such as 2 or 0,4-6" + invisible.note(part)
     :backward_range(range) => "the range {range} runs backward"
     :unknown_wire(axis, number) => "the grid has no {axis.name} {number} (they count from 0)"
     :out_of_reach(name, start) =>
@@ -113,8 +122,8 @@ fn split_statements(input: [u8]) -> List<Statement> {
     words = line.words().list()
     first = words.first() else continue
     if first.starts_with("#") { continue }
-    if words.any(word => word.chars.any(c => c.is_unsafe_to_print())) {
-      fail Mistake { line_number, problem: :control_character }
+    if words.first_where(word => word.chars.any(c => c.is_unsafe_to_print())) is some(word) {
+      fail Mistake { line_number, problem: :control_character(word) }
     }
 
     if words.any(word => is_disguised(word)) {
@@ -135,13 +144,18 @@ fn has_line_break(text: Str) -> Bool {
   text.chars.any(c => c is '\u{b}' | '\u{c}' | '\r' | '\u{85}' | '\u{2028}' | '\u{2029}')
 }
 
-// Whether a name would look like two words, like none, or like an empty crossing. Other invisible
-// characters are allowed, since emoji and some scripts need them.
+// Whether a name would look like two words, like none, or like an empty crossing.
 fn is_disguised(word: Str) -> Bool {
-  visible = unicode.split_where(word, c => unicode.is_default_ignorable(c)).join("")
+  visible = invisible.strip(word)
   word.chars.any(c => c.is_space())
     or visible.is_empty()
     or (visible == empty_crossing and word != empty_crossing)
+}
+
+// Returns the name of a key that differs from this one by invisible characters at most.
+fn find_lookalike(keyboard: Keyboard, name: Str) -> Text? {
+  visible = invisible.strip(name)
+  keyboard.names.first_where(other => invisible.strip(other) == visible)
 }
 
 fn parse_keyword(word: Str) -> Keyword? {
@@ -176,6 +190,10 @@ fn parse_grid(rows: [Statement]) -> Keyboard {
 
       if name == empty_crossing { continue }
       if keyboard.find(name) is not none { fail statement.mistake(:placed_twice(name)) }
+      if find_lookalike(keyboard, name) is some(earlier) {
+        fail statement.mistake(:looks_alike(name, earlier))
+      }
+
       keyboard.add_key(name, Crossing { row, column })
     }
   }
@@ -190,8 +208,9 @@ fn parse_combination(keyboard: Keyboard, statement: Statement, kind: Kind) -> Co
     gives_combination(statement.line(), keyboard.names, result)
   }
 
-  number = statement.words.first()?.to_int() else fail statement.mistake(:bad_weight)
-  weight = Weight.of(number) else fail statement.mistake(:bad_weight)
+  word = statement.words.first() else fail statement.mistake(:bad_weight(""))
+  number = word.to_int() else fail statement.mistake(:bad_weight(word))
+  weight = Weight.of(number) else fail statement.mistake(:bad_weight(word))
   Combination { kind, weight, keys: parse_keys(keyboard, statement, statement.words[1..]) }
 }
 
@@ -230,9 +249,9 @@ fn parse_reach(keyboard: Keyboard, statement: Statement) -> Reach {
     gives_reach(statement.line(), keyboard.matrix, keyboard.names, result)
   }
 
-  row_list = statement.words.get(0) else fail statement.mistake(:bad_wires(:row))
+  row_list = statement.words.get(0) else fail statement.mistake(:bad_wires(:row, ""))
   rows = parse_wires(statement, row_list, :row, keyboard.matrix.row_count)
-  column_list = statement.words.get(1) else fail statement.mistake(:bad_wires(:column))
+  column_list = statement.words.get(1) else fail statement.mistake(:bad_wires(:column, ""))
   columns = parse_wires(statement, column_list, :column, keyboard.matrix.column_count)
   Reach { rows, columns, keys: parse_keys(keyboard, statement, statement.words[2..]) }
 }
@@ -263,7 +282,7 @@ fn parse_wire(statement: Statement, digits: Str, axis: Axis, wire_count: Size) -
   claim if succeeds { parsed_int(digits) == result and 0 <= result < wire_count }
 
   if digits.is_empty() or not digits.bytes.all(byte => byte.is_digit()) {
-    fail statement.mistake(:bad_wires(axis))
+    fail statement.mistake(:bad_wires(axis, digits))
   }
 
   if digits.to_int() is some(number) and number < wire_count { return number }
@@ -282,7 +301,8 @@ fn parse_keys(keyboard: Keyboard, statement: Statement, names: [Str]) -> List<Ke
   if names.is_empty() { fail statement.mistake(:no_keys) }
   var keys = List<KeyId>()
   for name in names {
-    key = keyboard.find(name) else fail statement.mistake(:unknown_key(name))
+    key = keyboard.find(name)
+      else fail statement.mistake(:unknown_key(name, find_lookalike(keyboard, name)))
     if keys.has(key) { fail statement.mistake(:listed_twice(name)) }
     keys.push(key)
   }
