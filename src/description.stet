@@ -4,10 +4,10 @@ import ./keyboard { Combination, Keyboard }
 import ./matrix { Crossing, Matrix }
 import ./reach { Reach, Span }
 
-// The words of each line.
+// The words of each line, after any byte order mark that it begins with.
 pub spec fn lines_of(input: [u8]) -> [List<List<u8>>] {
-  text = if input.starts_with("\u{feff}") { input[3..] } else { input }
-  text.parts('\n').map(line => line.word_list())
+  input.parts('\n')
+    .map(line => (if line.starts_with("\u{feff}") { line[3..] } else { line }).word_list())
 }
 
 pub spec fn is_statement(line: [List<u8>]) -> Bool {

@@ -141,10 +141,10 @@ fn interleave(edit rng: random.Rng, take groups: List<List<Text>>) -> List<Text>
 
 fn draw_text(edit rng: random.Rng, lines: [Text]) -> Text {
   spaced = lines.map(line => {
-    pick(edit rng, ["", "", " ", "\t"]) + line.replace(" ", pick(edit rng, [" ", "   ", "\t"]))
+    pick(edit rng, ["", "", "\u{feff}"])
+      + pick(edit rng, ["", "", " ", "\t"])
+      + line.replace(" ", pick(edit rng, [" ", "   ", "\t"]))
   })
 
-  pick(edit rng, ["", "\u{feff}"])
-    + spaced.join(pick(edit rng, ["\n", "\r\n"]))
-    + pick(edit rng, ["", "\n"])
+  spaced.join(pick(edit rng, ["\n", "\r\n"])) + pick(edit rng, ["", "\n"])
 }
