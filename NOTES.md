@@ -34,6 +34,7 @@ wasn't a phantom of that shortcut just before the step.
 ## Other rules
 - A line ends with LF or CR LF. Any other line break within a line, such as a bare CR, is a mistake,
   even in a comment.
+- A byte order mark at the start of any line is skipped.
 - Only spaces and tabs separate words. Outside a comment, any other space is a mistake, such as a
   no-break space. So is a word that's invisible, or that's `--` with invisible characters added.
 - The invisible characters are Unicode's default ignorable ones and the blank Braille pattern,

@@ -123,7 +123,8 @@ These hold for every keyboard, whenever the program gives an answer.
 **Your description.** If it's accepted, the keyboard has each key at the crossing that you gave it,
 each pin, each reach line with its wires and keys, and each combination with its kind, weight and
 keys, and it has no others. Every key starts within its reach. The proof splits lines at LF and
-words at ASCII white space, whatever your editor shows.
+words at ASCII white space, whatever your editor shows, and skips a byte order mark that begins a
+line.
 
 **The cut-off.** Just the listings that weigh less than `--min-weight` are left out, and the rest
 keep their order. If none is light, the keyboard that's searched and reported on is the same as

@@ -109,11 +109,12 @@ pub fn parse(input: [u8]) -> Keyboard {
 fn split_statements(input: [u8]) -> List<Statement> {
   claim if succeeds { spelled(result) == statements_of(input) }
 
-  without_byte_order_mark = input.strip_prefix("\u{feff}") else input
   var statements = List<Statement>()
-  for index, bytes in without_byte_order_mark.split('\n').list() {
+  for index, raw in input.split('\n').list() {
     invariant spelled(statements) == lines_of(input)[..index].filter(line => is_statement(line))
 
+    // Files that were joined may each have begun with a byte order mark.
+    bytes = raw.strip_prefix("\u{feff}") else raw
     prove lines_of(input)[index] == bytes.word_list()
     prove lines_of(input)[..index + 1] == lines_of(input)[..index] + [bytes.word_list()]
     line_number = index + 1
