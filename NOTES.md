@@ -1,11 +1,7 @@
 # Notes
 
 ## Open questions
-- **May a step break an essential shortcut that's lighter than `--min-weight`?** Taken as no, since
-  rule 3 always holds. So such a shortcut can rule out a step, though the report doesn't name it.
-- **Should a light essential shortcut that's troubled still be reported and fixed?** Taken as no,
-  since being light goes by weight alone. So the report can say "0 essential" or "No swaps are
-  needed." while one is troubled.
+None.
 
 ## Rules that must always hold
 A step is a swap of two keys or, with `--moves`, a move of one key to an empty crossing. A listing
@@ -63,6 +59,9 @@ wasn't a phantom of that shortcut just before the step.
   if it would take two steps at once to fix it, or a step that gave it its first phantom.
 - "new phantom" lines come just above "now troubled". Their listings are in the order of troubled
   ones, and each one's phantoms go by row and then column, on the grid after the step.
+- A light essential shortcut can rule out a step, though the report doesn't name it.
+- A light essential shortcut that's troubled isn't reported, and no step is made to fix it. So the
+  report can say "0 essential" or "No swaps are needed." while one is troubled.
 - If a step happens to fix a light essential shortcut, no later step breaks it again.
 - Light combinations count for nothing in choosing among the allowed steps. Of those that fix an
   essential shortcut or lower the troubled weight, the one that's suggested:

@@ -45,6 +45,9 @@ do, but two names can't differ only by those. A weight is a whole number, 1 or m
 combination may have more than five keys. A line that begins with `#` is a comment. Anywhere else, a
 word that begins with `#` is a key's name, so don't put a comment after a row.
 
+The word after the kind is always the weight, even if a key has that name. So `essential 1 2 Q` means
+2+Q, with a weight of 1, and not 1+2+Q.
+
 In a reach line, ROWS and COLUMNS are each `*` for all, or wire numbers and inclusive ranges joined
 by commas, such as `2` or `0,4-6`. They count from 0. A key on several reach lines may go wherever
 one of them allows, and a key on none may go anywhere. Every key has to start within its reach.
@@ -93,6 +96,16 @@ A step is a swap of two keys, which changes which combinations are ambiguous and
 That can fix or break a combination that doesn't hold the moved key. It changes the counts too, so
 they're given again after the new grid, as in [examples/reach-moves.out](examples/reach-moves.out).
 `--max-swaps` counts steps of both kinds.
+
+`--moves` can end worse than swaps alone, since the best move may lead to a dead end. So if anything
+stays troubled, run it both ways. Here two swaps fix both shortcuts, but `--moves` leaves A+C+E+H
+troubled:
+
+    row  A   B  C
+    row  --  D  E
+    row  F   G  H
+    essential 1  A C E H
+    essential 1  B C D
 
 Counting takes about 0.2 seconds for 85 keys, 2 seconds for 144, and 35 seconds for 256. The search
 adds about 2 seconds for 300 listed combinations, and 30 to 60 seconds for 5,000. With `--moves`,

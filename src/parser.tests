@@ -117,6 +117,11 @@ test "names a key that starts outside all of its reach, and its first reach line
     == "line 4: 'Shift' starts at row 1, column 0, which is outside its reach"
 }
 
+test "the word after the kind is the weight, even if a key has that name" {
+  expect parse("row 1 2 Q\nessential 1 2 Q").combinations
+    == [Combination { kind: :essential, weight: 1, keys: [1, 2] }]
+}
+
 test "refuses a weight that's missing or out of range" {
   rest = each("", "A", "0 A", "-1 A", "1.5 A", "9223372036854775808 A")
   expect complaint("row A\nshortcut {rest}")

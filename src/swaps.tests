@@ -102,6 +102,13 @@ test "a move is taken over an equally good swap, unless it leaves more ambiguous
   expect with_moves(description + "row -- F G\npin F G") == ["CE"]
 }
 
+// README.md gives this example.
+test "moves can end worse than swaps alone" {
+  description = "row A B C\nrow -- D E\nrow F G H\nessential 1 A C E H\nessential 1 B C D"
+  expect suggestions(description) == ["BF", "GH"]
+  expect with_moves(description) == ["B10"]
+}
+
 test "no step is made for a light combination, even if it's essential or listed often" {
   listings = "{each("typing", "shortcut", "essential")} 4 A B D\n".repeat(2)
   expect suggestions(dilemma + listings, min_weight: 4) == ["CD"]
