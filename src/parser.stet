@@ -116,7 +116,6 @@ fn split_statements(input: [u8]) -> List<Statement> {
     // Files that were joined may each have begun with a byte order mark.
     bytes = raw.strip_prefix("\u{feff}") else raw
     prove lines_of(input)[index] == bytes.word_list()
-    prove lines_of(input)[..index + 1] == lines_of(input)[..index] + [bytes.word_list()]
     line_number = index + 1
     line = bytes.utf8() else fail Mistake { line_number, problem: :not_utf8 }
     if has_line_break(line.trim()) { fail Mistake { line_number, problem: :stray_line_break } }

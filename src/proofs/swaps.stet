@@ -54,8 +54,6 @@ proof fn only_troubled_get_phantoms(
     every key: KeyId {
       if after.is_phantom(listed, key) { not after.keeps_clean(listed) }
     }
-  } by {
-    layout.phantom_is_trouble(after, listed, key)
   }
 }
 
