@@ -37,8 +37,8 @@ wasn't a phantom of that shortcut just before the step.
   U+2800. Two names on the grid that differ only by them are a mistake, on the later one's line.
   That goes even for emoji that are drawn differently, such as the flags of England and Wales.
 - If an unknown keyword or key, a weight, a list of wires or a word with a control character is
-  refused, the message shows any invisible character in it, as in `A<U+200B>`. For an unknown key, it
-  also shows those in a name on the grid that looks the same.
+  refused, the message shows any invisible character in it, as in `A<U+200B>`. For an unknown key,
+  it also shows those in a name on the grid that looks the same.
 - The same keys may be listed as a combination more than once. Their weights add up, and the report
   shows and counts each listing.
 - Troubled combinations are shown with the essential ones first, then the heaviest, and then in the

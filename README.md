@@ -45,8 +45,8 @@ do, but two names can't differ only by those. A weight is a whole number, 1 or m
 combination may have more than five keys. A line that begins with `#` is a comment. Anywhere else, a
 word that begins with `#` is a key's name, so don't put a comment after a row.
 
-The word after the kind is always the weight, even if a key has that name. So `essential 1 2 Q` means
-2+Q, with a weight of 1, and not 1+2+Q.
+The word after the kind is always the weight, even if a key has that name. So `essential 1 2 Q`
+means 2+Q, with a weight of 1, and not 1+2+Q.
 
 In a reach line, ROWS and COLUMNS are each `*` for all, or wire numbers and inclusive ranges joined
 by commas, such as `2` or `0,4-6`. They count from 0. A key on several reach lines may go wherever

@@ -35,10 +35,6 @@ pub spec fn Layout.is_phantom(self, combination: Combination, key: KeyId) -> Boo
     and reads_pressed(combination.keys.map(each => @matrix.keys[each]), @matrix.keys[key])
 }
 
-pub proof fn phantom_is_trouble(layout: Layout, combination: Combination, key: KeyId) {
-  claim if layout.is_phantom(combination, key) { not layout.keeps_clean(combination) }
-}
-
 pub spec fn Layout.is_new_phantom(
   self,
   before: Layout,

@@ -151,10 +151,7 @@ pub proof fn new_phantoms_are_told(
 ) {
   require keyboard.combinations.has(listed), listed.kind is :essential
   require step.layout.is_new_phantom(before, listed, key)
-  claim step.layout.ranked_troubles(keyboard).has(listed) by {
-    layout.phantom_is_trouble(step.layout, listed, key)
-  }
-
+  claim step.layout.ranked_troubles(keyboard).has(listed)
   claim step.layout.phantoms_since(before, listed).has(key)
 }
 
