@@ -6,7 +6,8 @@ import ./keyboard { Combination, KeyId, Keyboard }
 import ./layout { Layout }
 import ./matrix { Crossing, Matrix, Wire }
 import ./parser
-import ./swaps { Change, Step }
+import ./step_rules { Change, Step }
+import ./swaps
 import ./wording
 
 pub fn counts(matrix: Matrix) -> Text {
@@ -88,7 +89,7 @@ pub fn suggestions(keyboard: Keyboard, max_swaps: Size?, may_move: Bool) -> Text
     result == "No swaps are needed.\n"
   } else {
     suggested = swaps.suggest(keyboard, given, max_swaps, may_move)
-    last = swaps.layout_before(given, suggested, suggested.size)
+    last = step_rules.layout_before(given, suggested, suggested.size)
     result
       == instructions(keyboard, given, suggested, may_move)
         + conclusion(keyboard, last, suggested.size == max_swaps, may_move)
@@ -106,7 +107,7 @@ pub fn suggestions(keyboard: Keyboard, max_swaps: Size?, may_move: Bool) -> Text
 }
 
 fn instructions(keyboard: Keyboard, start: Layout, plan: [Step], may_move: Bool) -> Text {
-  proved require start.fits(keyboard), swaps.is_good_sequence(keyboard, start, plan, may_move)
+  proved require start.fits(keyboard), step_rules.is_good_sequence(keyboard, start, plan, may_move)
   claim if plan.last() is some(last) {
     result
       == wording.steps(keyboard, start, plan, may_move)
@@ -123,7 +124,7 @@ fn instructions(keyboard: Keyboard, start: Layout, plan: [Step], may_move: Bool)
   noun = if may_move { "changes" } else { "swaps" }
   var text = "Make these {noun} in order. You can stop after any of them.\n\n", layout = start
   for at, step in plan {
-    invariant layout == swaps.layout_before(start, plan, at), layout.fits(keyboard)
+    invariant layout == step_rules.layout_before(start, plan, at), layout.fits(keyboard)
     invariant text == wording.steps(keyboard, start, plan[..at], may_move)
 
     text.add("{at + 1}. {step_lines(keyboard, layout, step)}")
@@ -207,7 +208,7 @@ fn action(keyboard: Keyboard, before: Layout, change: Change) -> Text {
 
 fn conclusion(keyboard: Keyboard, layout: Layout, is_at_limit: Bool, may_move: Bool) -> Text {
   proved require layout.fits(keyboard),
-    is_at_limit or swaps.has_no_good_step(keyboard, layout, may_move)
+    is_at_limit or step_rules.has_no_good_step(keyboard, layout, may_move)
   claim result == wording.conclusion(keyboard, layout, is_at_limit, may_move)
 
   troubled = layout.troubled(keyboard)

@@ -4,7 +4,7 @@ import ./census
 import ./keyboard { Combination, KeyId, Keyboard }
 import ./layout { Layout }
 import ./matrix { Crossing, Matrix, Wire }
-import ./swaps { Change, Step }
+import ./step_rules { Change, Step }
 
 pub spec fn count_row(matrix: Matrix, size: Int) -> [List<u8>] {
   all = census.binomial(matrix.keys.size, size)
