@@ -37,13 +37,9 @@ pub spec fn is_essential_fix(before: Layout, after: Layout, listed: Combination)
   listed.kind is :essential and not before.keeps_clean(listed) and after.keeps_clean(listed)
 }
 
-pub spec fn fixes_an_essential(before: Layout, after: Layout, listed: [Combination]) -> Bool {
-  any each in listed { is_essential_fix(before, after, each) }
-}
-
 // The same keys count once, in whatever order they're listed.
 pub spec fn essentials_fixed(before: Layout, after: Layout, listed: [Combination]) -> Int {
-  claim result >= 0, (result > 0) == fixes_an_essential(before, after, listed)
+  claim result >= 0, (result > 0) == any each in listed { is_essential_fix(before, after, each) }
 
   last = listed.last() else return 0
   earlier = listed[..listed.size - 1]
@@ -66,7 +62,7 @@ pub spec fn adds_no_phantom(before: Layout, after: Layout, listed: [Combination]
 
 // A new phantom, even in a light essential shortcut, is only worth the fix of one that isn't light.
 pub spec fn justifies_phantoms(keyboard: Keyboard, before: Layout, after: Layout) -> Bool {
-  fixes_an_essential(before, after, keyboard.combinations)
+  essentials_fixed(before, after, keyboard.combinations) > 0
     or (adds_no_phantom(before, after, keyboard.combinations)
       and adds_no_phantom(before, after, keyboard.light))
 }
@@ -83,10 +79,6 @@ pub proof fn cut_off_keeps_essentials(
   claim keeps_essentials(keyboard, before, after) == breaks_no_essential(before, after, listed)
 }
 
-pub spec fn clean_essentials(layout: Layout, listed: [Combination]) -> Int {
-  listed.count(each => each.kind is :essential and layout.keeps_clean(each))
-}
-
 pub spec fn clean_weight(layout: Layout, listed: [Combination]) -> Int {
   listed.sum(each => if layout.keeps_clean(each) { each.weight } else { 0 })
 }
@@ -94,7 +86,7 @@ pub spec fn clean_weight(layout: Layout, listed: [Combination]) -> Int {
 pub spec fn improves(keyboard: Keyboard, before: Layout, after: Layout) -> Bool {
   listed = keyboard.combinations
   keeps_essentials(keyboard, before, after)
-    and (clean_essentials(after, listed) > clean_essentials(before, listed)
+    and (essentials_fixed(before, after, listed) > 0
       or clean_weight(after, listed) > clean_weight(before, listed))
 }
 

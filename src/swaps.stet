@@ -8,9 +8,8 @@ import ./keyboard { Combination, KeyId, Keyboard }
 import ./layout { Layout }
 import ./matrix { Crossing, are_distinct }
 import ./step_rules {
-  Change, Step, adds_no_phantom, breaks_no_essential, clean_essentials, clean_weight,
-  essentials_fixed, has_no_good_step, is_essential_fix, is_good_sequence, keeps_essentials,
-  keeps_pins, layout_before,
+  Change, Step, adds_no_phantom, breaks_no_essential, clean_weight, essentials_fixed,
+  has_no_good_step, is_essential_fix, is_good_sequence, keeps_essentials, keeps_pins, layout_before,
 }
 
 // Returns steps to make in order, starting from `start`. They're all swaps, unless `may_move`.
@@ -47,9 +46,13 @@ pub fn suggest(keyboard: Keyboard, start: Layout, max_steps: Size?, may_move: Bo
   while steps.size != max_steps {
     invariant layout == layout_before(start, steps, steps.size), layout.fits(keyboard)
     invariant every earlier in steps { keeps_essentials(keyboard, earlier.layout, layout) }
-    decreases (essentials_to_gain(keyboard, layout), weight_to_gain(keyboard, layout))
+    decreases (
+      essentials_to_gain(layout, keyboard.combinations),
+      weight_to_gain(layout, keyboard.combinations),
+    )
 
     step = best_step(keyboard, layout, may_move) else break
+    proof a_fix_leaves_fewer_to_gain(layout, step.layout, keyboard.combinations)
     layout = step.layout
     steps.push(step)
   }

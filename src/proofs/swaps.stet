@@ -5,8 +5,6 @@ spec fn Gain.measures(self, before: Layout, step: Step, listed: [Combination]) -
   @essentials == essentials_fixed(before, after, listed)
     and @weight == clean_weight(after, listed) - clean_weight(before, listed)
     and @stability == -step.moved_weight(listed)
-    and clean_essentials(after, listed) >= clean_essentials(before, listed)
-    and (@essentials > 0) == (clean_essentials(after, listed) > clean_essentials(before, listed))
     and @stability <= 0
 }
 
@@ -128,16 +126,21 @@ proof fn distant_move_changes_nothing(
 }
 
 // Each step lowers this, or else leaves it and lowers the next, so the search ends.
-spec fn essentials_to_gain(keyboard: Keyboard, layout: Layout) -> Int {
+spec fn essentials_to_gain(layout: Layout, listed: [Combination]) -> Int {
   claim result >= 0
 
-  listed = keyboard.combinations
-  listed.count(each => each.kind is :essential) - clean_essentials(layout, listed)
+  listed.count(each => each.kind is :essential and not layout.keeps_clean(each))
 }
 
-spec fn weight_to_gain(keyboard: Keyboard, layout: Layout) -> Int {
+spec fn weight_to_gain(layout: Layout, listed: [Combination]) -> Int {
   claim result >= 0
 
-  listed = keyboard.combinations
   listed.sum(each => each.weight) - clean_weight(layout, listed)
+}
+
+proof fn a_fix_leaves_fewer_to_gain(before: Layout, after: Layout, listed: [Combination]) {
+  require breaks_no_essential(before, after, listed)
+  claim essentials_to_gain(after, listed) <= essentials_to_gain(before, listed)
+  claim (essentials_to_gain(after, listed) < essentials_to_gain(before, listed))
+    == (essentials_fixed(before, after, listed) > 0)
 }
