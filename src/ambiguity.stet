@@ -58,6 +58,12 @@ pub fn is_ambiguous(matrix: Matrix, held: [Crossing]) -> Bool {
   claim result == not is_clean(matrix, held)
   claim result or reads_as_held(matrix, held) by { held_keys_read_pressed(held) }
 
+  // A path around a key passes through at least three others.
+  if held.size < 3 {
+    proof two_keys_are_clean(matrix, held)
+    return false
+  }
+
   var nets = Nets(matrix, [])
   for at, key in held {
     invariant nets.describe(matrix, held[..at]), masks_none(held[..at])

@@ -144,8 +144,8 @@ pub spec fn Step.merit(self, keyboard: Keyboard, before: Layout) -> (Int, Int, I
 
 // Of steps with equal merit, moves come first. Then they go by the order of their keys in the given
 // grid, and then by where a move goes.
-pub spec fn Step.order(self) -> (Int, Int, Int, Int) {
-  match @change {
+pub spec fn Change.order(self) -> (Int, Int, Int, Int) {
+  match self {
     :move(key, to) => (0, key, to.row, to.column)
     :swap(first, second) => (1, min(first, second), max(first, second), 0)
   }
@@ -153,7 +153,8 @@ pub spec fn Step.order(self) -> (Int, Int, Int, Int) {
 
 pub spec fn Step.is_no_worse_than(self, keyboard: Keyboard, before: Layout, other: Step) -> Bool {
   @merit(keyboard, before) > other.merit(keyboard, before)
-    or (@merit(keyboard, before) == other.merit(keyboard, before) and @order() <= other.order())
+    or (@merit(keyboard, before) == other.merit(keyboard, before)
+      and @change.order() <= other.change.order())
 }
 
 pub spec fn Step.is_best_after(self, keyboard: Keyboard, before: Layout, may_move: Bool) -> Bool {

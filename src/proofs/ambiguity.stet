@@ -131,3 +131,27 @@ pub proof fn pressed_key_is_touched(held: [Crossing], key: Crossing) {
     idle_wire_is_alone(held, :column(key.column))
   }
 }
+
+pub proof fn clean_reads_as_held(matrix: Matrix, held: [Crossing]) {
+  require is_clean(matrix, held)
+  claim reads_as_held(matrix, held)
+
+  held_keys_read_pressed(held)
+  prove every key in matrix.keys {
+    if not held.has(key) { released(held, key) == held }
+  }
+}
+
+proof fn two_keys_are_clean(matrix: Matrix, held: [Crossing]) {
+  require held.size < 3
+  claim every key in matrix.keys { not is_bypassed(held, key) } by {
+    two_keys_press_no_other(released(held, key), key)
+  }
+}
+
+proof fn two_keys_press_no_other(held: [Crossing], key: Crossing) {
+  require held.size < 3, not held.has(key)
+  claim not reads_pressed(held, key) by {
+    unfold connects(held, :row(key.row), :column(key.column)) 3
+  }
+}

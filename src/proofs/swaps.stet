@@ -27,6 +27,32 @@ proof fn sorting_finds_repeats(keys: List<KeyId>) {
   }
 }
 
+spec fn are_intact_essentials(found: [Combination], among: [Combination], layout: Layout) -> Bool {
+  every listed: Combination {
+    found.has(listed)
+      == (among.has(listed) and listed.kind is :essential and layout.reads_right(listed))
+  }
+}
+
+proof fn only_intact_break(
+  before: Layout,
+  after: Layout,
+  intact: [Combination],
+  among: [Combination],
+) {
+  require are_intact_essentials(intact, among, before)
+  claim breaks_no_essential(before, after, among)
+    == not any listed in intact { breaks(before, after, listed) }
+
+  prove every listed in among {
+    if before.keeps_clean(listed) { before.reads_right(listed) }
+  } by {
+    if before.keeps_clean(listed) {
+      ambiguity.clean_reads_as_held(before.matrix, listed.keys.map(key => before.matrix.keys[key]))
+    }
+  }
+}
+
 spec fn are_troubled_essentials(found: [Combination], keyboard: Keyboard, layout: Layout) -> Bool {
   every listed: Combination {
     found.has(listed)
@@ -55,25 +81,54 @@ proof fn only_troubled_get_phantoms(
   }
 }
 
-// Whether it's the best of the good steps whose order is before `next`.
-spec fn Best.is_best_until(
+spec fn Round.is_possible(self, change: Change) -> Bool {
+  key_count = @before.matrix.keys.size
+  match change {
+    :swap(first, second) => first < second < key_count
+    :move(key, to) => key < key_count and @before.matrix.is_empty_at(to)
+  }
+}
+
+// Whether the change makes a good step, and `found` has that step and its gain, but for the
+// triples.
+spec fn Round.is_allowed_as(self, change: Change, found: Candidate) -> Bool {
+  found.step.change == change
+    and found.step.is_good_after(@keyboard, @before, may_move: true)
+    and found.gain.measures(@before, found.step, @keyboard.combinations)
+    and found.gain.triples == 0
+}
+
+// Whether the change makes no good step that gains more than `limit`.
+spec fn Round.gains_at_most(self, change: Change, limit: Gain) -> Bool {
+  weight_before = clean_weight(@before, @keyboard.combinations)
+  every step: Step {
+    if step.change.order() == change.order()
+        and step.is_good_after(@keyboard, @before, may_move: true) {
+      step.merit(@keyboard, @before)
+        <= (limit.essentials, weight_before + limit.weight, limit.stability, limit.triples)
+    }
+  }
+}
+
+// Whether `best` is the best of the good steps whose order is before `next`.
+spec fn Round.is_best_until(
   self,
-  keyboard: Keyboard,
-  before: Layout,
+  best: Candidate?,
   may_move: Bool,
   next: (Int, Int, Int, Int),
 ) -> Bool {
-  is_measured = match @step {
-    some(found) => found.is_good_after(keyboard, before, may_move)
-      and found.order() < next
-      and @gain.measures(before, found, keyboard.combinations)
-      and @gain.triples == found.triples_saved(before)
-    none => @gain == Gain {}
+  is_measured = if best is some(found) {
+    found.step.is_good_after(@keyboard, @before, may_move)
+      and found.step.change.order() < next
+      and found.gain.measures(@before, found.step, @keyboard.combinations)
+      and found.gain.triples == found.step.triples_saved(@before)
+  } else {
+    true
   }
 
   is_measured and every other: Step {
-    if other.is_good_after(keyboard, before, may_move) and other.order() < next {
-      @step is some(found) and found.is_no_worse_than(keyboard, before, other)
+    if other.is_good_after(@keyboard, @before, may_move) and other.change.order() < next {
+      best is some(found) and found.step.is_no_worse_than(@keyboard, @before, other)
     }
   }
 }
@@ -82,7 +137,7 @@ spec fn Best.is_best_until(
 proof fn same_order_is_alike(keyboard: Keyboard, before: Layout, tried: Step) {
   require tried.follows(before)
   claim every other: Step {
-    if other.follows(before) and other.order() == tried.order() {
+    if other.follows(before) and other.change.order() == tried.change.order() {
       other.layout == tried.layout
         and other.merit(keyboard, before) == tried.merit(keyboard, before)
     }
