@@ -28,7 +28,7 @@ fn Grid.held(self, listing: Listing) -> List<Crossing> {
   listing.names.map(name => @place_of(name))
 }
 
-fn Grid.troubles(self, listing: Listing) -> Bool { model.is_ambiguous(@keys(), @held(listing)) }
+fn Grid.is_troubled(self, listing: Listing) -> Bool { model.is_ambiguous(@keys(), @held(listing)) }
 
 // The essential listings for which a scan finds just the keys that are held.
 fn Grid.working_essentials(self, listings: [Listing]) -> List<Listing> {
@@ -45,7 +45,7 @@ fn Grid.keeps_working(self, before: Grid, listings: [Listing]) -> Bool {
 // Light essential listings are protected like any other.
 fn Grid.keeps_essentials(self, before: Grid, given: Description) -> Bool {
   @keeps_working(before, given.listings) and given.listings.all(listing => {
-    listing.kind != "essential" or before.troubles(listing) or not @troubles(listing)
+    listing.kind != "essential" or before.is_troubled(listing) or not @is_troubled(listing)
   })
 }
 
@@ -65,8 +65,8 @@ fn Grid.excuses_phantoms(self, before: Grid, given: Description, min_weight: Int
   essentials.all(listing => @new_phantoms(before, listing).is_empty())
     or essentials.any(
       listing => listing.weight >= min_weight
-        and before.troubles(listing)
-        and not @troubles(listing)
+        and before.is_troubled(listing)
+        and not @is_troubled(listing)
     )
 }
 
@@ -80,9 +80,9 @@ fn Grid.is_within_reach(self, given: Description) -> Bool {
 }
 
 // Essential listings come first, then the heaviest, and then the first that was listed.
-fn Grid.troubled(self, listings: [Listing]) -> List<Listing> {
+fn Grid.troubled_listings(self, listings: [Listing]) -> List<Listing> {
   var ordered = List<Listing>()
-  for listing in listings.filter(listing => @troubles(listing)) {
+  for listing in listings.filter(listing => @is_troubled(listing)) {
     ordered.insert(ordered.count(earlier => rank(earlier) >= rank(listing)), listing)
   }
 
@@ -134,7 +134,7 @@ fn Reader.expect_titles(edit self, label: Str, listings: [Listing]) {
 
 pub fn check_report(
   given: Description,
-  max_swaps: Size?,
+  max_steps: Size?,
   may_move: Bool,
   min_weight: Int,
   report: Str,
@@ -145,7 +145,7 @@ pub fn check_report(
   reader.expect_lines(["{grid.keys().size.with_noun("key")} on {wires}", ""])
   reader.check_counts(grid)
   reader.check_troubles(grid, given, min_weight)
-  reader.check_suggestions(given, max_swaps, may_move, min_weight)
+  reader.check_suggestions(given, max_steps, may_move, min_weight)
   expect reader.lines == [""]
 }
 
@@ -165,7 +165,7 @@ fn Reader.check_counts(edit self, grid: Grid) {
 
 fn Reader.check_troubles(edit self, grid: Grid, given: Description, min_weight: Int) {
   listings = without_light(given, min_weight)
-  troubled = grid.troubled(listings)
+  troubled = grid.troubled_listings(listings)
   @expect_lines(["Troubled: {summary(troubled, listings)}"])
   if listings != given.listings {
     light = (given.listings.size - listings.size).with_noun("listed combination")
@@ -209,13 +209,13 @@ fn check_path(grid: Grid, others: [Crossing], key: Crossing, path: Str) {
 fn Reader.check_suggestions(
   edit self,
   given: Description,
-  max_swaps: Size?,
+  max_steps: Size?,
   may_move: Bool,
   min_weight: Int,
 ) {
   listings = without_light(given, min_weight)
   var grid = Grid { rows: given.grid }, step_count = 0, has_moved = false
-  if grid.troubled(listings).is_empty() { return @expect_lines(["No swaps are needed."]) }
+  if grid.troubled_listings(listings).is_empty() { return @expect_lines(["No swaps are needed."]) }
 
   if @lines[0].starts_with("Make") {
     noun = if may_move { "changes" } else { "swaps" }
@@ -237,13 +237,13 @@ fn Reader.check_suggestions(
     @check_counts(grid)
   }
 
-  if max_swaps is some(limit) { expect step_count <= limit }
-  left = grid.troubled(listings)
+  if max_steps is some(limit) { expect step_count <= limit }
+  left = grid.troubled_listings(listings)
   if left.is_empty() and listings == given.listings {
     @expect_lines(["Every listed combination is now clean."])
   } else if left.is_empty() {
     @expect_lines(["Every combination of weight {min_weight.with_commas()} or more is now clean."])
-  } else if step_count == max_swaps {
+  } else if step_count == max_steps {
     @expect_lines(["The search stopped at --max-swaps."])
   } else {
     kinds = if may_move { "swap or move" } else { "swap" }
@@ -285,15 +285,15 @@ fn Reader.check_step(
 ) -> Grid {
   after = @follow_step(before, may_move, number)
   listings = without_light(given, min_weight)
-  was_troubled = before.troubled(listings)
-  troubled = after.troubled(listings)
-  broken = troubled.filter(listing => not before.troubles(listing))
+  was_troubled = before.troubled_listings(listings)
+  troubled = after.troubled_listings(listings)
+  broken = troubled.filter(listing => not before.is_troubled(listing))
   expect after.keeps_pins(given) and after.is_within_reach(given)
   expect after.keeps_essentials(before, given) and after.excuses_phantoms(before, given, min_weight)
   expect gain(was_troubled, troubled) > (0, 0)
   expect gain(was_troubled, troubled) == gains(given, may_move, min_weight, before).max()
 
-  @expect_titles("fixes", was_troubled.filter(listing => not after.troubles(listing)))
+  @expect_titles("fixes", was_troubled.filter(listing => not after.is_troubled(listing)))
   @expect_titles("breaks", broken)
   for listing in troubled.filter(listing => listing.kind == "essential") {
     for name in after.new_phantoms(before, listing) {
@@ -332,7 +332,7 @@ fn gain(was_troubled: [Listing], troubled: [Listing]) -> (Int, i128) {
 // The gain of each step that keeps to the pins, the reach and the rules for essential shortcuts.
 fn gains(given: Description, may_move: Bool, min_weight: Int, grid: Grid) -> List<(Int, i128)> {
   listings = without_light(given, min_weight)
-  was_troubled = grid.troubled(listings)
+  was_troubled = grid.troubled_listings(listings)
   places = if may_move { grid.crossings() } else { grid.keys() }
   var found = List<(Int, i128)>()
   for at, first in places {
@@ -341,7 +341,7 @@ fn gains(given: Description, may_move: Bool, min_weight: Int, grid: Grid) -> Lis
       if not after.keeps_pins(given) or not after.is_within_reach(given) { continue }
       if not after.keeps_essentials(grid, given) { continue }
       if not after.excuses_phantoms(grid, given, min_weight) { continue }
-      found.push(gain(was_troubled, after.troubled(listings)))
+      found.push(gain(was_troubled, after.troubled_listings(listings)))
     }
   }
 

@@ -93,7 +93,7 @@ pub spec fn gives_span(item: [u8], span: Span) -> Bool {
 }
 
 pub spec fn gives_combinations(lines: [List<List<u8>>], keyboard: Keyboard) -> Bool {
-  lines.size == keyboard.combinations.size and every at, listed in keyboard.combinations {
+  lines.size == keyboard.weighed.size and every at, listed in keyboard.weighed {
     gives_combination(lines[at], keyboard.names, listed)
   }
 }

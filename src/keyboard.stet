@@ -13,12 +13,12 @@ pub type Keyboard {
   pub readonly names: List<Text> = [],
   pub readonly pinned: Set<KeyId> = Set(),
   pub readonly reaches: List<Reach> = [],
-  pub readonly combinations: List<Combination> = [],  // those that are reported and weighed
-  pub readonly light: List<Combination> = [],         // those that were left out
-  pub readonly min_weight: Weight = 1,                // the cut-off that left them out
+  pub readonly weighed: List<Combination> = [],  // the combinations that are reported and weighed
+  pub readonly light: List<Combination> = [],    // those that were left out
+  pub readonly min_weight: Weight = 1,           // the cut-off that left them out
 }
   claim @names.size == @matrix.keys.size, are_distinct(@names)
-  claim every combination in @combinations { combination.is_among(@names.size) }
+  claim every combination in @weighed { combination.is_among(@names.size) }
   claim every combination in @light { combination.is_among(@names.size) }
   claim every combination in @light { combination.weight < @min_weight }
   claim are_within(@reaches, @matrix.keys)
@@ -57,11 +57,11 @@ pub fn Keyboard.set_reaches(edit self, take reaches: List<Reach>) {
 pub fn Keyboard.add_combination(edit self, take combination: Combination) {
   proved require combination.is_among(@names.size)
 
-  @combinations.push(combination)
+  @weighed.push(combination)
 }
 
 pub spec fn Keyboard.is_split_of(self, listed: [Combination], min_weight: Int) -> Bool {
-  @combinations == listed.filter(each => each.weight >= min_weight)
+  @weighed == listed.filter(each => each.weight >= min_weight)
     and @light == listed.filter(each => each.weight < min_weight)
     and (@light.is_empty() or @min_weight == min_weight)
 }
@@ -69,25 +69,23 @@ pub spec fn Keyboard.is_split_of(self, listed: [Combination], min_weight: Int) -
 pub fn Keyboard.leave_out_lighter_than(edit self, min_weight: Weight) {
   proved require @light.is_empty()
   spec given = old self
-  claim @is_split_of(given.combinations, min_weight)
+  claim @is_split_of(given.weighed, min_weight)
   claim @matrix == given.matrix, @names == given.names
   claim @pinned == given.pinned, @reaches == given.reaches
 
   // No listing is lost, and one that weighs enough is never left out.
-  claim @combinations.size + @light.size == given.combinations.size
-  claim every listed in given.combinations {
-    if listed.weight >= min_weight { @combinations.has(listed) and not @light.has(listed) }
+  claim @weighed.size + @light.size == given.weighed.size
+  claim every listed in given.weighed {
+    if listed.weight >= min_weight { @weighed.has(listed) and not @light.has(listed) }
   }
 
   // The report is made from the keyboard, so with nothing light it's just as it was.
-  claim if every listed in given.combinations { listed.weight >= min_weight } {
-    identical(self, given)
-  }
+  claim if every listed in given.weighed { listed.weight >= min_weight } { identical(self, given) }
 
-  light = @combinations.filter(listed => listed.weight < min_weight)
+  light = @weighed.filter(listed => listed.weight < min_weight)
   if light.is_empty() { return }
 
-  @combinations.retain(listed => listed.weight >= min_weight)
+  @weighed.retain(listed => listed.weight >= min_weight)
   @min_weight = min_weight
   @light = light
 }

@@ -106,7 +106,7 @@ pub fn Layout.touches_both_wires(self, combination: Combination, crossing: Cross
     and combination.keys.any(key => @matrix.keys[key].column == crossing.column)
 }
 
-pub fn Layout.troubles(self, combination: Combination) -> Bool {
+pub fn Layout.is_troubled(self, combination: Combination) -> Bool {
   proved require combination.is_among(@matrix.keys.size)
   claim result == not @keeps_clean(combination)
   claim result or @reads_right(combination)
@@ -126,8 +126,8 @@ spec fn Layout.place(self, key: KeyId) -> (Int, Int) {
   (crossing.row, crossing.column)
 }
 
-// The new phantoms, by row and then column.
-pub spec fn Layout.phantoms_since(self, before: Layout, combination: Combination) -> [KeyId] {
+// What `new_phantoms` has to return: the new phantoms, by row and then column.
+pub spec fn Layout.new_phantoms_spec(self, before: Layout, combination: Combination) -> [KeyId] {
   opaque
 
   claim every key: KeyId { result.has(key) == @is_new_phantom(before, combination, key) }
@@ -148,10 +148,10 @@ pub fn Layout.new_phantoms(self, before: Layout, combination: Combination) -> Li
   proved require before.matrix.keys.size == @matrix.keys.size
   claim every key: KeyId { result.has(key) == @is_new_phantom(before, combination, key) }
   claim result.strictly_sorted((a, b) => @place(a) < @place(b))
-  claim result == @phantoms_since(before, combination) by {
+  claim result == @new_phantoms_spec(before, combination) by {
     same_members_sorted(
       result,
-      @phantoms_since(before, combination),
+      @new_phantoms_spec(before, combination),
       (a, b) => @place(a) < @place(b),
     )
   }
@@ -188,25 +188,26 @@ pub spec fn ranked(listed: [Combination]) -> [Combination] {
   listed.sorted_by(each => (each.kind is not :essential, -each.weight))
 }
 
-pub spec fn Layout.ranked_troubles(self, keyboard: Keyboard) -> [Combination] {
-  ranked(keyboard.combinations.filter(listed => not @keeps_clean(listed)))
+// What `troubled_listings` has to return.
+pub spec fn Layout.troubled_listings_spec(self, keyboard: Keyboard) -> [Combination] {
+  ranked(keyboard.weighed.filter(listed => not @keeps_clean(listed)))
 }
 
 // Returns the ambiguous combinations, with the essential ones first and then the heaviest.
-pub fn Layout.troubled(self, keyboard: Keyboard) -> List<Combination> {
+pub fn Layout.troubled_listings(self, keyboard: Keyboard) -> List<Combination> {
   proved require @fits(keyboard)
-  claim every found in result { keyboard.combinations.has(found) }
-  claim every listed in keyboard.combinations { result.has(listed) == not @keeps_clean(listed) }
+  claim every found in result { keyboard.weighed.has(found) }
+  claim every listed in keyboard.weighed { result.has(listed) == not @keeps_clean(listed) }
 
   // A repeated listing counts each time, and those that tie stay in the order they were listed.
-  spec ambiguous = keyboard.combinations.filter(listed => not @keeps_clean(listed))
+  spec ambiguous = keyboard.weighed.filter(listed => not @keeps_clean(listed))
   claim is_permutation(result, ambiguous)
   claim result.sorted(matters_more), keeps_ties(result, ambiguous, matters_more)
-  claim result == @ranked_troubles(keyboard) by {
+  claim result == @troubled_listings_spec(keyboard) by {
     stable_sorts_agree(result, ranked(ambiguous), ambiguous, matters_more)
   }
 
-  keyboard.combinations
-    .filter(combination => @troubles(combination))
+  keyboard.weighed
+    .filter(combination => @is_troubled(combination))
     .sorted_by(combination => (combination.kind is not :essential, -combination.weight))
 }

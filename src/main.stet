@@ -24,11 +24,11 @@ import ./report
 data Options {
   file: cli.FileOrDash?,
   moves: Bool,          // also suggest moving a key to an empty crossing
-  max_swaps: Size?,     // suggest at most this many swaps and moves
+  max_steps: Size?,     // suggest at most this many swaps and moves
   min_weight: Weight?,  // leave out combinations that weigh less than this
 }
 
-Options is cli.Cli { file as "FILE" }
+Options is cli.Cli { file as "FILE", max_steps as "--max-swaps" }
 
 fn main() -> u8 {
   options = cli.read<Options>("phantom-keys") catch e { return cli.report(e) }
@@ -43,9 +43,9 @@ fn main() -> u8 {
   if options.min_weight is some(min_weight) { keyboard.leave_out_lighter_than(min_weight) }
 
   sections = [
-    report.counts(keyboard.matrix),
-    report.troubles(keyboard),
-    report.suggestions(keyboard, options.max_swaps, options.moves),
+    report.counts_section(keyboard.matrix),
+    report.troubles_section(keyboard),
+    report.suggestions_section(keyboard, options.max_steps, options.moves),
   ]
   io.with_stdout(add => add(sections.join("\n"))) catch e {
     return io.report(3, "phantom-keys: the output is incomplete: {e}")

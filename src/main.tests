@@ -20,20 +20,20 @@ test "reports on a file or on standard input" with scenarios {
   })
 }
 
-fn check_drawn(seed: u64, max_swaps: Size?, may_move: Bool, min_weight: Int? = none) -> Text {
+fn check_drawn(seed: u64, max_steps: Size?, may_move: Bool, min_weight: Int? = none) -> Text {
   given = drawn.description(seed)
-  var options = max_swaps.map(limit => "--max-swaps {limit}") else ""
+  var options = max_steps.map(limit => "--max-swaps {limit}") else ""
   if may_move { options.add(" --moves") }
   if min_weight is some(weight) { options.add(" --min-weight {weight}") }
   outcome = run_command(options, input: given.text)
   expect outcome.exit_code == 0 and outcome.stderr == ""
-  audit.check_report(given, max_swaps, may_move, min_weight else 1, outcome.stdout)
+  audit.check_report(given, max_steps, may_move, min_weight else 1, outcome.stdout)
   outcome.stdout
 }
 
-type SwapLimit = Int where 0 <= it <= 3
+type StepLimit = Int where 0 <= it <= 3
 
-test "the report on a drawn description keeps every rule" (seed: u64, limit: SwapLimit?)
+test "the report on a drawn description keeps every rule" (seed: u64, limit: StepLimit?)
     with scenarios {
   with_tool(() => {
     for may_move in [false, true] { _ = check_drawn(seed, limit, may_move) }
@@ -72,7 +72,7 @@ test "drawn descriptions lead to every kind of line with --moves" with scenarios
 // Each of these is a weight that's drawn, or is just above one.
 const cut_offs = [1, 2, 3, 4, 1000, 1001, Int.max_value()]
 
-test "the report with --min-weight keeps every rule" (seed: u64, limit: SwapLimit?, pick: u8)
+test "the report with --min-weight keeps every rule" (seed: u64, limit: StepLimit?, pick: u8)
     with scenarios {
   min_weight = cut_offs[Int(pick) % cut_offs.size]
   with_tool(() => {

@@ -172,7 +172,7 @@ fn parse_keyword(word: Str) -> Keyword? {
 fn parse_grid(rows: [Statement]) -> Keyboard {
   claim if succeeds { gives_grid(spelled(rows), result) }
   claim if succeeds {
-    result.pinned.is_empty() and result.combinations.is_empty() and result.light.is_empty()
+    result.pinned.is_empty() and result.weighed.is_empty() and result.light.is_empty()
   }
 
   first = rows.first() else fail Mistake { line_number: none, problem: :empty_grid }

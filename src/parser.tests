@@ -33,7 +33,7 @@ test "reads every kind of line" {
       keys: [1, 3],
     },
   ]
-  expect keyboard.combinations == [
+  expect keyboard.weighed == [
     Combination { kind: :essential, weight: 9, keys: [0, 4] },
     Combination { kind: :shortcut, weight: 5, keys: [0, 3] },
     Combination { kind: :typing, weight: 1, keys: [1, 2] },
@@ -49,7 +49,7 @@ test "reads every key, pin and combination of a drawn description, and no more" 
   expect grid == given.grid
   expect keyboard.names == given.grid.flat_map(row => row).filter(name => name != "--")
   expect Set.of(keyboard.pinned.map(key => keyboard.names[key])) == Set.of(given.pins)
-  expect given.listings == keyboard.combinations.map(listed => Listing {
+  expect given.listings == keyboard.weighed.map(listed => Listing {
     kind: listed.kind.name,
     weight: listed.weight,
     names: listed.keys.map(key => keyboard.names[key]),
@@ -118,7 +118,7 @@ test "names a key that starts outside all of its reach, and its first reach line
 }
 
 test "the word after the kind is the weight, even if a key has that name" {
-  expect parse("row 1 2 Q\nessential 1 2 Q").combinations
+  expect parse("row 1 2 Q\nessential 1 2 Q").weighed
     == [Combination { kind: :essential, weight: 1, keys: [1, 2] }]
 }
 
@@ -200,7 +200,7 @@ test "nothing that can't be seen adds, moves or loses a key, unless it's refused
   for lookalike in lookalikes {
     keyboard = parse(lookalike) catch _ { continue }
     expect keyboard.matrix == intended.matrix and keyboard.reaches == intended.reaches
-    expect keyboard.pinned == intended.pinned and keyboard.combinations == intended.combinations
+    expect keyboard.pinned == intended.pinned and keyboard.weighed == intended.weighed
   }
 }
 

@@ -10,7 +10,7 @@ import ./step_rules { Change, Step }
 import ./swaps
 import ./wording
 
-pub fn counts(matrix: Matrix) -> Text {
+pub fn counts_section(matrix: Matrix) -> Text {
   claim result.ends_with(unicode.format_table(count_cells(matrix), [:right; 4]))
 
   wires = "{matrix.row_count.with_noun("row")} and {matrix.column_count.with_noun("column")}"
@@ -32,17 +32,17 @@ fn count_cells(matrix: Matrix) -> List<List<Text>> {
   rows
 }
 
-pub fn troubles(keyboard: Keyboard) -> Text {
+pub fn troubles_section(keyboard: Keyboard) -> Text {
   spec given = Layout(keyboard)
   claim result
     == "Troubled: ".bytes
-      + wording.summary(keyboard, given.ranked_troubles(keyboard))
+      + wording.summary(keyboard, given.troubled_listings_spec(keyboard))
       + "\n"
       + wording.left_out(keyboard)
-      + explanations(keyboard, given, given.troubled(keyboard)).join("")
+      + explanations(keyboard, given, given.troubled_listings(keyboard)).join("")
 
   layout = Layout(keyboard)
-  troubled = layout.troubled(keyboard)
+  troubled = layout.troubled_listings(keyboard)
   "Troubled: {summary(keyboard, troubled)}\n"
     + left_out(keyboard)
     + explanations(keyboard, layout, troubled).join("")
@@ -83,27 +83,27 @@ fn explanation(keyboard: Keyboard, layout: Layout, combination: Combination) -> 
   text
 }
 
-pub fn suggestions(keyboard: Keyboard, max_swaps: Size?, may_move: Bool) -> Text {
+pub fn suggestions_section(keyboard: Keyboard, max_steps: Size?, may_move: Bool) -> Text {
   spec given = Layout(keyboard)
   claim if wording.is_all_clean(keyboard, given) {
     result == "No swaps are needed.\n"
   } else {
-    suggested = swaps.suggest(keyboard, given, max_swaps, may_move)
+    suggested = swaps.suggest(keyboard, given, max_steps, may_move)
     last = step_rules.layout_before(given, suggested, suggested.size)
     result
       == instructions(keyboard, given, suggested, may_move)
-        + conclusion(keyboard, last, suggested.size == max_swaps, may_move)
+        + conclusion(keyboard, last, suggested.size == max_steps, may_move)
   }
 
   start = Layout(keyboard)
-  troubled = start.troubled(keyboard)
+  troubled = start.troubled_listings(keyboard)
   prove troubled.is_empty() == wording.is_all_clean(keyboard, start)
   if troubled.is_empty() { return "No swaps are needed.\n" }
 
-  plan = swaps.suggest(keyboard, start, max_swaps, may_move)
+  plan = swaps.suggest(keyboard, start, max_steps, may_move)
   end = plan.last()?.layout else start
   instructions(keyboard, start, plan, may_move)
-    + conclusion(keyboard, end, is_at_limit: plan.size == max_swaps, may_move: may_move)
+    + conclusion(keyboard, end, is_at_limit: plan.size == max_steps, may_move: may_move)
 }
 
 fn instructions(keyboard: Keyboard, start: Layout, plan: [Step], may_move: Bool) -> Text {
@@ -155,19 +155,19 @@ fn step_lines(keyboard: Keyboard, before: Layout, step: Step) -> Text {
   proved require before.fits(keyboard), step.is_good_after(keyboard, before, true)
   claim result == wording.step_lines(keyboard, before, step)
 
-  troubled = step.layout.troubled(keyboard)
-  fixed = before.troubled(keyboard).filter(listed => not step.layout.troubles(listed))
-  broken = troubled.filter(listed => not before.troubles(listed))
+  troubled = step.layout.troubled_listings(keyboard)
+  fixed = before.troubled_listings(keyboard).filter(listed => not step.layout.is_troubled(listed))
+  broken = troubled.filter(listed => not before.is_troubled(listed))
   prove fixed == wording.only_troubled_in(keyboard, before, step.layout)
   prove broken == wording.only_troubled_in(keyboard, step.layout, before)
   action(keyboard, before, step.change)
     + titles(keyboard, "fixes", fixed)
     + titles(keyboard, "breaks", broken)
-    + new_phantom_lines(keyboard, before, step.layout, troubled)
+    + new_phantom_lines_of_step(keyboard, before, step.layout, troubled)
     + "  now troubled: {summary(keyboard, troubled)}\n\n"
 }
 
-fn new_phantom_lines(
+fn new_phantom_lines_of_step(
   keyboard: Keyboard,
   before: Layout,
   after: Layout,
@@ -175,18 +175,18 @@ fn new_phantom_lines(
 ) -> Text {
   proved require before.fits(keyboard), after.fits(keyboard)
   proved require every listed in troubled { listed.is_among(keyboard.names.size) }
-  claim result == wording.new_phantom_lines(keyboard, before, after, troubled)
+  claim result == wording.new_phantom_lines_of_step(keyboard, before, after, troubled)
 
   var text = ""
   for listed in troubled.filter(listed => listed.kind is :essential) {
-    text.add(phantom_lines(keyboard, listed, after.new_phantoms(before, listed)))
+    text.add(new_phantom_lines_of_listing(keyboard, listed, after.new_phantoms(before, listed)))
   }
 
   text
 }
 
-fn phantom_lines(keyboard: Keyboard, listed: Combination, keys: [KeyId]) -> Text {
-  claim result == wording.phantom_lines(keyboard, listed, keys)
+fn new_phantom_lines_of_listing(keyboard: Keyboard, listed: Combination, keys: [KeyId]) -> Text {
+  claim result == wording.new_phantom_lines_of_listing(keyboard, listed, keys)
 
   var text = ""
   for key in keys {
@@ -211,7 +211,7 @@ fn conclusion(keyboard: Keyboard, layout: Layout, is_at_limit: Bool, may_move: B
     is_at_limit or step_rules.has_no_good_step(keyboard, layout, may_move)
   claim result == wording.conclusion(keyboard, layout, is_at_limit, may_move)
 
-  troubled = layout.troubled(keyboard)
+  troubled = layout.troubled_listings(keyboard)
   if troubled.is_empty() {
     if keyboard.light.is_empty() { return "Every listed combination is now clean.\n" }
     return "Every combination of weight {keyboard.min_weight.with_commas()} or more is now clean.\n"
@@ -274,12 +274,12 @@ fn placed(keyboard: Keyboard, layout: Layout, key: KeyId) -> Text {
 fn summary(keyboard: Keyboard, troubled: [Combination]) -> Text {
   claim result == wording.summary(keyboard, troubled)
 
-  listed = keyboard.combinations.size.with_noun("listed combination")
+  listed = keyboard.weighed.size.with_noun("listed combination")
   if troubled.is_empty() { return "0 of {listed}" }
 
   essentials = troubled.count(combination => combination.kind is :essential)
   "{troubled.size.with_commas()} of {listed} ({essentials.with_commas()} essential), "
-    + "weight {total_weight(troubled)} of {total_weight(keyboard.combinations)}"
+    + "weight {total_weight(troubled)} of {total_weight(keyboard.weighed)}"
 }
 
 fn total_weight(combinations: [Combination]) -> Text {

@@ -1,14 +1,14 @@
 import ./parser { parse }
 
 test "an empty crossing isn't a phantom" {
-  expect troubles(parse("row A B\nrow C --\nshortcut 1 A B C"))
+  expect troubles_section(parse("row A B\nrow C --\nshortcut 1 A B C"))
     == "Troubled: 0 of 1 listed combination\n"
 }
 
 test "explains phantom and masked keys, with essential shortcuts first and then by weight" {
   keyboard =
     parse("row A B\nrow C D\ntyping 2 A B C D\nshortcut 3 A B C\nessential 1 B C D\ntyping 9 A D")
-  expect troubles(keyboard) == """
+  expect troubles_section(keyboard) == """
     Troubled: 3 of 4 listed combinations (1 essential), weight 6 of 15
 
     B+C+D (essential, weight 1)
@@ -27,7 +27,7 @@ test "explains phantom and masked keys, with essential shortcuts first and then 
 }
 
 test "a plus in a key's name can't be taken for the one between keys" {
-  report = troubles(parse("row X KP+ +1\nrow 1 Y KP\ntyping 1 X KP+ 1\ntyping 1 X KP +1"))
+  report = troubles_section(parse("row X KP+ +1\nrow 1 Y KP\ntyping 1 X KP+ 1\ntyping 1 X KP +1"))
   expect report.contains("\nX + KP+ + 1 (typing, weight 1)\n")
   expect report.contains("\nX + KP + +1 (typing, weight 1)\n")
 }
@@ -55,13 +55,13 @@ test "different combinations never have the same title" {
 
 test "the largest weights add up" {
   keyboard = parse("row A B\nrow C D" + "\nshortcut {Int.max_value()} A B C".repeat(2))
-  expect troubles(keyboard).contains("weight 18,446,744,073,709,551,614 of")
+  expect troubles_section(keyboard).contains("weight 18,446,744,073,709,551,614 of")
 }
 
 const dilemma = "row A B C\nrow D E F\npin A B E F\nshortcut 2 A B D\ntyping 1 A B C"
 
 test "shows what a swap costs as well as what it fixes" {
-  expect suggestions(parse(dilemma), none, may_move: false) == """
+  expect suggestions_section(parse(dilemma), none, may_move: false) == """
     Make these swaps in order. You can stop after any of them.
 
     1. Swap C (row 0, column 2) with D (row 1, column 0)
@@ -96,7 +96,7 @@ test "names the new phantoms of each essential listing that isn't light, in orde
     typing 2 A B C
     """)
   keyboard.leave_out_lighter_than(2)
-  expect suggestions(keyboard, none, may_move: false).contains("""
+  expect suggestions_section(keyboard, none, may_move: false).contains("""
     1. Swap C (row 0, column 2) with G (row 2, column 0)
       fixes A+C+D (essential, weight 2)
       breaks A+B+C (typing, weight 2)
@@ -111,10 +111,10 @@ test "names the new phantoms of each essential listing that isn't light, in orde
 
 test "says why there are no swaps" {
   left = "  still troubled: A+B+D (shortcut, weight 2)\n"
-  expect suggestions(parse("row A"), none, may_move: false) == "No swaps are needed.\n"
-  expect suggestions(parse(dilemma), 0, may_move: false)
+  expect suggestions_section(parse("row A"), none, may_move: false) == "No swaps are needed.\n"
+  expect suggestions_section(parse(dilemma), 0, may_move: false)
     == "The search stopped at --max-swaps.\n{left}"
-  expect suggestions(parse("{dilemma}\npin C"), none, may_move: false)
+  expect suggestions_section(parse("{dilemma}\npin C"), none, may_move: false)
     == "No single allowed swap improves on that.\n{left}"
 }
 
@@ -131,13 +131,13 @@ test "the new grid keeps each character up to U+FFFF that a name may have" {
   }
 
   expect name.char_count() > 60_000
-  expect suggestions(parse(dilemma.replace("F", name)), none, may_move: false)
+  expect suggestions_section(parse(dilemma.replace("F", name)), none, may_move: false)
     .contains("\nrow  C  E  {name}\n")
 }
 
 test "the count of light combinations has commas, and an essential one isn't named" {
   var keyboard = parse("row A B\nrow C D\nessential 9 B C D" + "\ntyping 1 A B C".repeat(1203))
   keyboard.leave_out_lighter_than(10)
-  expect troubles(keyboard)
+  expect troubles_section(keyboard)
     == "Troubled: 0 of 0 listed combinations\nLeft out: 1,204 listed combinations lighter than 10\n"
 }

@@ -29,7 +29,7 @@ pub spec fn breaks_no_essential(before: Layout, after: Layout, listed: [Combinat
 
 // No step is made for the sake of a light essential shortcut, but none may break one either.
 pub spec fn keeps_essentials(keyboard: Keyboard, before: Layout, after: Layout) -> Bool {
-  breaks_no_essential(before, after, keyboard.combinations)
+  breaks_no_essential(before, after, keyboard.weighed)
     and breaks_no_essential(before, after, keyboard.light)
 }
 
@@ -62,8 +62,8 @@ pub spec fn adds_no_phantom(before: Layout, after: Layout, listed: [Combination]
 
 // A new phantom, even in a light essential shortcut, is only worth the fix of one that isn't light.
 pub spec fn justifies_phantoms(keyboard: Keyboard, before: Layout, after: Layout) -> Bool {
-  essentials_fixed(before, after, keyboard.combinations) > 0
-    or (adds_no_phantom(before, after, keyboard.combinations)
+  essentials_fixed(before, after, keyboard.weighed) > 0
+    or (adds_no_phantom(before, after, keyboard.weighed)
       and adds_no_phantom(before, after, keyboard.light))
 }
 
@@ -84,7 +84,7 @@ pub spec fn clean_weight(layout: Layout, listed: [Combination]) -> Int {
 }
 
 pub spec fn improves(keyboard: Keyboard, before: Layout, after: Layout) -> Bool {
-  listed = keyboard.combinations
+  listed = keyboard.weighed
   keeps_essentials(keyboard, before, after)
     and (essentials_fixed(before, after, listed) > 0
       or clean_weight(after, listed) > clean_weight(before, listed))
@@ -133,7 +133,7 @@ pub spec fn Step.triples_saved(self, before: Layout) -> Int {
 }
 
 pub spec fn Step.merit(self, keyboard: Keyboard, before: Layout) -> (Int, Int, Int, Int) {
-  listed = keyboard.combinations
+  listed = keyboard.weighed
   (
     essentials_fixed(before, @layout, listed),
     clean_weight(@layout, listed),

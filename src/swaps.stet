@@ -47,12 +47,12 @@ pub fn suggest(keyboard: Keyboard, start: Layout, max_steps: Size?, may_move: Bo
     invariant layout == layout_before(start, steps, steps.size), layout.fits(keyboard)
     invariant every earlier in steps { keeps_essentials(keyboard, earlier.layout, layout) }
     decreases (
-      essentials_to_gain(layout, keyboard.combinations),
-      weight_to_gain(layout, keyboard.combinations),
+      essentials_to_gain(layout, keyboard.weighed),
+      weight_to_gain(layout, keyboard.weighed),
     )
 
     step = best_step(keyboard, layout, may_move) else break
-    proof a_fix_leaves_fewer_to_gain(layout, step.layout, keyboard.combinations)
+    proof a_fix_leaves_fewer_to_gain(layout, step.layout, keyboard.weighed)
     layout = step.layout
     steps.push(step)
   }
@@ -79,7 +79,7 @@ type Candidate { step: Step, gain: Gain }
 type Round {
   keyboard: read Keyboard,
   before: read Layout,
-  was_troubled: List<Bool>,  // for each of the keyboard's combinations
+  was_troubled: List<Bool>,  // for each of the keyboard's weighed combinations
   // Only an essential shortcut that has no phantom can be broken. These have none.
   intact: List<Combination>,
   intact_light: List<Combination>,
@@ -87,8 +87,8 @@ type Round {
   at_risk: List<Combination>,
 }
   claim @before.fits(@keyboard), @before.is_within_reach(@keyboard)
-  claim @was_troubled == @keyboard.combinations.map(listed => not @before.keeps_clean(listed))
-  claim are_intact_essentials(@intact, @keyboard.combinations, @before)
+  claim @was_troubled == @keyboard.weighed.map(listed => not @before.keeps_clean(listed))
+  claim are_intact_essentials(@intact, @keyboard.weighed, @before)
   claim are_intact_essentials(@intact_light, @keyboard.light, @before)
   claim are_troubled_essentials(@at_risk, @keyboard, @before)
 
@@ -98,8 +98,8 @@ fn Round.new(keyboard: Keyboard, before: Layout) -> Round {
   Round {
     keyboard,
     before,
-    was_troubled: keyboard.combinations.map(listed => before.troubles(listed)),
-    intact: intact_essentials(keyboard.combinations, before),
+    was_troubled: keyboard.weighed.map(listed => before.is_troubled(listed)),
+    intact: intact_essentials(keyboard.weighed, before),
     intact_light: intact_essentials(keyboard.light, before),
     at_risk: troubled_essentials(keyboard, before),
   }
@@ -116,8 +116,8 @@ fn troubled_essentials(keyboard: Keyboard, layout: Layout) -> List<Combination> 
   proved require layout.fits(keyboard)
   claim are_troubled_essentials(result, keyboard, layout)
 
-  keyboard.combinations.filter(listed => listed.kind is :essential and layout.troubles(listed))
-    + keyboard.light.filter(listed => listed.kind is :essential and layout.troubles(listed))
+  keyboard.weighed.filter(listed => listed.kind is :essential and layout.is_troubled(listed))
+    + keyboard.light.filter(listed => listed.kind is :essential and layout.is_troubled(listed))
 }
 
 // Steps are tried in their `order`, so a later one has to gain more than the best so far.
@@ -193,7 +193,7 @@ fn Round.judge(self, change: Change, to_beat: Gain) -> Candidate? {
   if not @can_place_keys(change) { return none }
   step = @step_for(change)
   proof same_order_is_alike(@keyboard, @before, step)
-  proof only_intact_break(@before, step.layout, @intact, @keyboard.combinations)
+  proof only_intact_break(@before, step.layout, @intact, @keyboard.weighed)
   proof only_intact_break(@before, step.layout, @intact_light, @keyboard.light)
   if @breaks_any(step, @intact) { return none }
   gain = @gain_of(step)
@@ -235,10 +235,10 @@ fn Round.breaks_any(self, step: Step, intact: [Combination]) -> Bool {
   claim result == any listed in intact { breaks(@before, step.layout, listed) }
 
   for listed in intact {
-    if not @may_affect(step, listed) or not step.layout.troubles(listed) { continue }
+    if not @may_affect(step, listed) or not step.layout.is_troubled(listed) { continue }
 
     // If its keys only mask each other, it's troubled but still reads right.
-    if step.layout.shows_phantom(listed) or not @before.troubles(listed) { return true }
+    if step.layout.shows_phantom(listed) or not @before.is_troubled(listed) { return true }
   }
 
   false
@@ -249,7 +249,7 @@ fn Round.breaks_any(self, step: Step, intact: [Combination]) -> Bool {
 fn Round.adds_phantom(self, step: Step) -> Bool {
   proved require step.layout.fits(@keyboard), keeps_essentials(@keyboard, @before, step.layout)
   claim result
-    == not (adds_no_phantom(@before, step.layout, @keyboard.combinations)
+    == not (adds_no_phantom(@before, step.layout, @keyboard.weighed)
       and adds_no_phantom(@before, step.layout, @keyboard.light))
 
   proof only_troubled_get_phantoms(@keyboard, @before, step.layout, @at_risk)
@@ -264,22 +264,22 @@ fn Round.adds_phantom(self, step: Step) -> Bool {
 
 fn Round.gain_of(self, step: Step) -> Gain {
   proved require step.follows(@before)
-  proved require breaks_no_essential(@before, step.layout, @keyboard.combinations)
-  claim result.measures(@before, step, @keyboard.combinations), result.triples == 0
+  proved require breaks_no_essential(@before, step.layout, @keyboard.weighed)
+  claim result.measures(@before, step, @keyboard.weighed), result.triples == 0
 
   var gain = Gain {}, fixed = Set<List<KeyId>>()  // the sorted keys of each essential fix
-  for at, listed in @keyboard.combinations {
-    invariant gain.measures(@before, step, @keyboard.combinations[..at]), gain.triples == 0
-    invariant are_essential_fixes(fixed, @before, step.layout, @keyboard.combinations[..at])
+  for at, listed in @keyboard.weighed {
+    invariant gain.measures(@before, step, @keyboard.weighed[..at]), gain.triples == 0
+    invariant are_essential_fixes(fixed, @before, step.layout, @keyboard.weighed[..at])
 
     if not @may_affect(step, listed) { continue }
     if holds_moved_key(listed, step.change) { gain.stability -= listed.weight }
     if not @was_troubled[at] {
       // The step breaks no essential shortcut, so those needn't be tried again.
-      if listed.kind is not :essential and step.layout.troubles(listed) {
+      if listed.kind is not :essential and step.layout.is_troubled(listed) {
         gain.weight -= listed.weight
       }
-    } else if not step.layout.troubles(listed) {
+    } else if not step.layout.is_troubled(listed) {
       proof sorting_finds_repeats(listed.keys)
       if listed.kind is :essential and fixed.put(listed.keys.sorted()) { gain.essentials += 1 }
       gain.weight += listed.weight

@@ -6,13 +6,13 @@ import ./parser { parse }
 // A swap is written as its two keys, and a move as its key, row and column.
 fn suggestions(
   description: Str,
-  max_swaps: Size? = none,
+  max_steps: Size? = none,
   may_move: Bool = false,
   min_weight: Weight = 1,
 ) -> List<Text> {
   var keyboard = parse(description)
   keyboard.leave_out_lighter_than(min_weight)
-  suggest(keyboard, Layout(keyboard), max_swaps, may_move).map(step => match step.change {
+  suggest(keyboard, Layout(keyboard), max_steps, may_move).map(step => match step.change {
     :swap(first, second) => keyboard.names[first] + keyboard.names[second]
     :move(key, to) => "{keyboard.names[key]}{to.row}{to.column}"
   })
@@ -69,7 +69,7 @@ test "of equally good swaps, the one that moves less used keys is taken" {
 
 test "nothing is suggested with no combinations, or a limit of 0" {
   expect suggestions(dilemma) == []
-  expect suggestions(dilemma + "essential 1 A B D", max_swaps: 0) == []
+  expect suggestions(dilemma + "essential 1 A B D", max_steps: 0) == []
 }
 
 const square = "row A B --\nrow C D --\nessential 1 A B C\n"
@@ -194,7 +194,7 @@ fn can_go(keyboard: Keyboard, key: KeyId, place: Crossing) -> Bool {
 }
 
 fn clean_in(keyboard: Keyboard, places: [Crossing]) -> List<Combination> {
-  keyboard.combinations.filter(
+  keyboard.weighed.filter(
     listed => not model.is_ambiguous(places, listed.keys.map(key => places[key]))
   )
 }
@@ -251,7 +251,7 @@ fn plain_suggestions(
   min_weight: Int,
 ) -> List<Text> {
   clean = clean_in(keyboard, places)
-  essential = keyboard.combinations.filter(listed => listed.kind is :essential)
+  essential = keyboard.weighed.filter(listed => listed.kind is :essential)
   working = essential.filter(listed => reads_right(places, listed))
   helpful = all_steps(keyboard, places, may_move).filter(((_, moved)) => {
     now_clean = clean_in(keyboard, moved)
@@ -266,8 +266,7 @@ fn plain_suggestions(
 
   (name, next) = helpful.min_by(((_, moved)) => {
     (essentials, weight) = score(clean_in(keyboard, moved), min_weight)
-    disturbed =
-      keyboard.combinations.filter(listed => listed.keys.any(key => moved[key] != places[key]))
+    disturbed = keyboard.weighed.filter(listed => listed.keys.any(key => moved[key] != places[key]))
     (-essentials, -weight, score(disturbed, min_weight).1, ambiguous_triples_in(moved))
   }) else return []
 
@@ -303,7 +302,7 @@ test "listing an essential shortcut again adds its weight, and nothing else" (se
   var rng = random.new(seed), as_essential = "", as_typing = ""
   description = random_description(seed).replace("shortcut", "essential")
   keyboard = parse(description)
-  for listed in keyboard.combinations.filter(listed => listed.kind is :essential) {
+  for listed in keyboard.weighed.filter(listed => listed.kind is :essential) {
     for _ in 0..rng.below(4) {
       names = rng.sample(listed.keys, listed.keys.size).map(key => keyboard.names[key])
       as_essential.add("essential 1 {names.join(" ")}\n")

@@ -66,7 +66,7 @@ pub spec fn total_weight(listed: [Combination]) -> [u8] {
 }
 
 pub spec fn summary(keyboard: Keyboard, troubled: [Combination]) -> [u8] {
-  listed = keyboard.combinations
+  listed = keyboard.weighed
   noun: [u8] = if listed.size == 1 { " listed combination" } else { " listed combinations" }
   share = decimal_with_commas(troubled.size) + " of " + decimal_with_commas(listed.size) + noun
   if troubled.is_empty() { return share }
@@ -105,7 +105,7 @@ pub spec fn placed(keyboard: Keyboard, layout: Layout, key: KeyId) -> [u8] {
 
 // The combinations that are troubled in one layout and clean in the other.
 pub spec fn only_troubled_in(keyboard: Keyboard, layout: Layout, other: Layout) -> [Combination] {
-  layout.ranked_troubles(keyboard).filter(listed => other.keeps_clean(listed))
+  layout.troubled_listings_spec(keyboard).filter(listed => other.keeps_clean(listed))
 }
 
 // Every combination that a step changes is on a "fixes" or a "breaks" line, once for each listing,
@@ -115,7 +115,7 @@ pub proof fn changes_are_told(keyboard: Keyboard, before: Layout, step: Step, li
 
   spec fixed = only_troubled_in(keyboard, before, step.layout)
   spec broken = only_troubled_in(keyboard, step.layout, before)
-  spec listings = keyboard.combinations.count_of(listed)
+  spec listings = keyboard.weighed.count_of(listed)
   spec was_clean = before.keeps_clean(listed)
   spec is_clean = step.layout.keeps_clean(listed)
   claim fixed.count_of(listed) == if is_clean and not was_clean { listings } else { 0 }
@@ -123,13 +123,17 @@ pub proof fn changes_are_told(keyboard: Keyboard, before: Layout, step: Step, li
   claim if listed.kind is :essential { not broken.has(listed) }
 }
 
-pub spec fn phantom_lines(keyboard: Keyboard, listed: Combination, keys: [KeyId]) -> [u8] {
+pub spec fn new_phantom_lines_of_listing(
+  keyboard: Keyboard,
+  listed: Combination,
+  keys: [KeyId],
+) -> [u8] {
   keys.flat_map(
     key => "  new phantom ".bytes + name(keyboard, key) + " in " + title(keyboard, listed) + "\n"
   )
 }
 
-pub spec fn new_phantom_lines(
+pub spec fn new_phantom_lines_of_step(
   keyboard: Keyboard,
   before: Layout,
   after: Layout,
@@ -137,7 +141,13 @@ pub spec fn new_phantom_lines(
 ) -> [u8] {
   troubled
     .filter(listed => listed.kind is :essential)
-    .flat_map(listed => phantom_lines(keyboard, listed, after.phantoms_since(before, listed)))
+    .flat_map(
+      listed => new_phantom_lines_of_listing(
+        keyboard,
+        listed,
+        after.new_phantoms_spec(before, listed),
+      )
+    )
 }
 
 // Every new phantom of an essential shortcut that isn't light has a line under its step, since
@@ -149,10 +159,10 @@ pub proof fn new_phantoms_are_told(
   listed: Combination,
   key: KeyId,
 ) {
-  require keyboard.combinations.has(listed), listed.kind is :essential
+  require keyboard.weighed.has(listed), listed.kind is :essential
   require step.layout.is_new_phantom(before, listed, key)
-  claim step.layout.ranked_troubles(keyboard).has(listed)
-  claim step.layout.phantoms_since(before, listed).has(key)
+  claim step.layout.troubled_listings_spec(keyboard).has(listed)
+  claim step.layout.new_phantoms_spec(before, listed).has(key)
 }
 
 pub spec fn action(keyboard: Keyboard, before: Layout, change: Change) -> [u8] {
@@ -172,9 +182,9 @@ pub spec fn step_lines(keyboard: Keyboard, before: Layout, step: Step) -> [u8] {
   action(keyboard, before, step.change)
     + titles(keyboard, "fixes", only_troubled_in(keyboard, before, after))
     + titles(keyboard, "breaks", only_troubled_in(keyboard, after, before))
-    + new_phantom_lines(keyboard, before, after, after.ranked_troubles(keyboard))
+    + new_phantom_lines_of_step(keyboard, before, after, after.troubled_listings_spec(keyboard))
     + "  now troubled: "
-    + summary(keyboard, after.ranked_troubles(keyboard))
+    + summary(keyboard, after.troubled_listings_spec(keyboard))
     + "\n\n"
 }
 
@@ -209,7 +219,7 @@ pub spec fn is_grid(keyboard: Keyboard, layout: Layout, rows: [List<Text>]) -> B
 }
 
 pub spec fn is_all_clean(keyboard: Keyboard, layout: Layout) -> Bool {
-  every listed in keyboard.combinations { layout.keeps_clean(listed) }
+  every listed in keyboard.weighed { layout.keeps_clean(listed) }
 }
 
 pub spec fn all_clean_line(keyboard: Keyboard) -> [u8] {
@@ -228,7 +238,7 @@ pub spec fn conclusion(
 ) -> [u8] {
   if is_all_clean(keyboard, layout) { return all_clean_line(keyboard) }
 
-  left = titles(keyboard, "still troubled:", layout.ranked_troubles(keyboard))
+  left = titles(keyboard, "still troubled:", layout.troubled_listings_spec(keyboard))
   if is_at_limit { return "The search stopped at --max-swaps.\n".bytes + left }
   if may_move {
     return "No single allowed swap or move improves on that.\n".bytes + left

@@ -56,7 +56,7 @@ proof fn only_intact_break(
 spec fn are_troubled_essentials(found: [Combination], keyboard: Keyboard, layout: Layout) -> Bool {
   every listed: Combination {
     found.has(listed)
-      == ((keyboard.combinations.has(listed) or keyboard.light.has(listed))
+      == ((keyboard.weighed.has(listed) or keyboard.light.has(listed))
         and listed.kind is :essential
         and not layout.keeps_clean(listed))
   }
@@ -71,7 +71,7 @@ proof fn only_troubled_get_phantoms(
   require are_troubled_essentials(at_risk, keyboard, before)
   require keeps_essentials(keyboard, before, after)
   claim adds_no_phantom(before, after, at_risk)
-    == (adds_no_phantom(before, after, keyboard.combinations)
+    == (adds_no_phantom(before, after, keyboard.weighed)
       and adds_no_phantom(before, after, keyboard.light))
 
   prove every listed: Combination {
@@ -94,13 +94,13 @@ spec fn Round.is_possible(self, change: Change) -> Bool {
 spec fn Round.is_allowed_as(self, change: Change, found: Candidate) -> Bool {
   found.step.change == change
     and found.step.is_good_after(@keyboard, @before, may_move: true)
-    and found.gain.measures(@before, found.step, @keyboard.combinations)
+    and found.gain.measures(@before, found.step, @keyboard.weighed)
     and found.gain.triples == 0
 }
 
 // Whether the change makes no good step that gains more than `limit`.
 spec fn Round.gains_at_most(self, change: Change, limit: Gain) -> Bool {
-  weight_before = clean_weight(@before, @keyboard.combinations)
+  weight_before = clean_weight(@before, @keyboard.weighed)
   every step: Step {
     if step.change.order() == change.order()
         and step.is_good_after(@keyboard, @before, may_move: true) {
@@ -120,7 +120,7 @@ spec fn Round.is_best_until(
   is_measured = if best is some(found) {
     found.step.is_good_after(@keyboard, @before, may_move)
       and found.step.change.order() < next
-      and found.gain.measures(@before, found.step, @keyboard.combinations)
+      and found.gain.measures(@before, found.step, @keyboard.weighed)
       and found.gain.triples == found.step.triples_saved(@before)
   } else {
     true
