@@ -8,6 +8,10 @@ pub type Weight = Int where it >= 1
 pub type Kind = essential | shortcut | typing
 pub data Combination { kind: Kind, weight: Weight, keys: List<KeyId> }
 
+// How a grid shows a crossing with no key. It has two characters, so that every punctuation key can
+// go by its own symbol.
+pub const empty_crossing = "--"
+
 pub type Keyboard {
   pub readonly matrix: Matrix,
   pub readonly names: List<Text> = [],
@@ -32,9 +36,8 @@ pub fn Keyboard.new(row_count: Size, column_count: Size) -> Keyboard {
 }
 
 pub fn Keyboard.add_key(edit self, name: Str, crossing: Crossing) {
-  proved require @find(name) is none, @reaches.is_empty()
+  proved require @find(name) is none, @matrix.is_empty_at(crossing), @reaches.is_empty()
 
-  // allow(slow-guard): one pass over the keys is nothing beside counting their combinations.
   @matrix.add_key(crossing)
   @names.push(name)
 }

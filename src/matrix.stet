@@ -41,7 +41,7 @@ pub fn Matrix.new(row_count: Size, column_count: Size) -> Matrix {
 }
 
 pub fn Matrix.add_key(edit self, key: Crossing) {
-  require key.row < @row_count, key.column < @column_count, not @keys.has(key)
+  proved require @is_empty_at(key)
 
   @keys.push(key)
 }

@@ -6,12 +6,9 @@ import ./description {
   gives_grid, gives_pins, gives_reach, gives_span, gives_wires, statements_of,
 }
 import ./invisible
-import ./keyboard { Combination, KeyId, Keyboard, Kind, Weight }
+import ./keyboard { Combination, KeyId, Keyboard, Kind, Weight, empty_crossing }
 import ./matrix { Crossing, are_distinct }
 import ./reach { Reach, Span, allows, are_within, is_within }
-
-// It has two characters, so that every punctuation key can go by its own symbol.
-pub const empty_crossing = "--"
 
 pub type Problem =
   | not_utf8

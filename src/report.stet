@@ -2,20 +2,24 @@
 import unicode
 import ./bypass { Bypass }
 import ./census
-import ./keyboard { Combination, KeyId, Keyboard }
+import ./keyboard { Combination, KeyId, Keyboard, empty_crossing }
 import ./layout { Layout }
 import ./matrix { Crossing, Matrix, Wire }
-import ./parser
 import ./step_rules { Change, Step }
 import ./swaps
 import ./wording
 
 pub fn counts_section(matrix: Matrix) -> Text {
-  claim result.ends_with(unicode.format_table(count_cells(matrix), [:right; 4]))
+  claim result.ends_with(count_table(matrix))
 
   wires = "{matrix.row_count.with_noun("row")} and {matrix.column_count.with_noun("column")}"
-  "{matrix.keys.size.with_noun("key")} on {wires}\n\n"
-    + unicode.format_table(count_cells(matrix), [:right; 4])
+  "{matrix.keys.size.with_noun("key")} on {wires}\n\n" + count_table(matrix)
+}
+
+fn count_table(matrix: Matrix) -> Text {
+  claim result == unicode.format_table(count_cells(matrix), [:right; 4])
+
+  unicode.format_table(count_cells(matrix), [:right; 4])
 }
 
 fn count_cells(matrix: Matrix) -> List<List<Text>> {
@@ -139,20 +143,15 @@ fn new_counts(end: Layout, plan: [Step]) -> Text {
   claim if every step in plan { step.change is :swap(_, _) } {
     result.is_empty()
   } else {
-    result
-      == "The counts after these changes:\n\n".bytes
-        + unicode.format_table(count_cells(end.matrix), [:right; 4])
-        + "\n"
+    result == "The counts after these changes:\n\n".bytes + count_table(end.matrix) + "\n"
   }
 
   if plan.all(step => step.change is :swap(_, _)) { return "" }
-  "The counts after these changes:\n\n"
-    + unicode.format_table(count_cells(end.matrix), [:right; 4])
-    + "\n"
+  "The counts after these changes:\n\n" + count_table(end.matrix) + "\n"
 }
 
 fn step_lines(keyboard: Keyboard, before: Layout, step: Step) -> Text {
-  proved require before.fits(keyboard), step.is_good_after(keyboard, before, true)
+  proved require before.fits(keyboard), step.is_good_after(keyboard, before, may_move: true)
   claim result == wording.step_lines(keyboard, before, step)
 
   troubled = step.layout.troubled_listings(keyboard)
@@ -245,7 +244,7 @@ fn grid_cells(keyboard: Keyboard, layout: Layout) -> List<List<Text>> {
     result[crossing.row][crossing.column + 1] == keyboard.names[key]
   }
 
-  empty_row: List<Text> = List.filled(keyboard.matrix.column_count, parser.empty_crossing)
+  empty_row: List<Text> = List.filled(keyboard.matrix.column_count, empty_crossing)
   var rows = List.filled(keyboard.matrix.row_count, empty_row)
   for key, crossing in layout.matrix.keys {
     invariant every row, cells in rows {

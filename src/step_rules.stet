@@ -97,6 +97,7 @@ pub spec fn Step.follows(self, before: Layout) -> Bool {
   }
 }
 
+// With `may_move: true`, it holds of a good step of either kind.
 pub spec fn Step.is_good_after(self, keyboard: Keyboard, before: Layout, may_move: Bool) -> Bool {
   (may_move or @change is :swap(_, _))
     and @follows(before)

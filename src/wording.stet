@@ -111,7 +111,7 @@ pub spec fn only_troubled_in(keyboard: Keyboard, layout: Layout, other: Layout) 
 // Every combination that a step changes is on a "fixes" or a "breaks" line, once for each listing,
 // and no essential shortcut is ever on a "breaks" line.
 pub proof fn changes_are_told(keyboard: Keyboard, before: Layout, step: Step, listed: Combination) {
-  require step.is_good_after(keyboard, before, true)
+  require step.is_good_after(keyboard, before, may_move: true)
 
   spec fixed = only_troubled_in(keyboard, before, step.layout)
   spec broken = only_troubled_in(keyboard, step.layout, before)
