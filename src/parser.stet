@@ -5,25 +5,24 @@ import ./description {
   begins_with, is_statement, lines_of, lists_combination, gives_combination, gives_combinations,
   gives_grid, gives_pins, gives_reach, gives_span, gives_wires, statements_of,
 }
-import ./invisible
 import ./keyboard { Combination, KeyId, Keyboard, Kind, Weight, empty_crossing }
 import ./matrix { Crossing, are_distinct }
 import ./reach { Reach, Span, allows, are_within, is_within }
+import ./unseen { Flaw }
 
 pub type Problem =
-  | not_utf8
-  | stray_line_break
-  | control_character(Text)
-  | unseen_character
+  | bad_text(Flaw)
   | unknown_keyword(Text)
   | uneven_row(found: Int, expected: Int)
   | placed_twice(Text)
   | looks_alike(name: Text, earlier: Text)
   | empty_grid
+  | no_weight
   | bad_weight(Text)
   | no_keys
   | unknown_key(name: Text, lookalike: Text?)
   | listed_twice(Text)
+  | no_wires(Axis)
   | bad_wires(Axis, Text)
   | backward_range(Text)
   | unknown_wire(Axis, Text)
@@ -37,34 +36,44 @@ type Keyword = row | pin | reach | combination(Kind)
 type Statement { line_number: Int, keyword: Keyword, words: List<Str> }
 
 fn Problem.message(self) -> Text {
+  @wording() + @suspect_words().map(word => unseen.note(word)).join("")
+}
+
+fn Problem.wording(self) -> Text {
   match self {
-    :not_utf8 => "the text isn't UTF-8"
-    :stray_line_break => "this line has a line break in it that isn't LF or CR LF"
-    :control_character(word) => "a word has a control character in it" + invisible.note(word)
-    :unseen_character => "a word has a special space or an invisible character in it"
+    :bad_text(flaw) => flaw.wording()
     :unknown_keyword(word) =>
       "expected row, pin, reach, essential, shortcut or typing, but found '{word}'"
-        + invisible.note(word)
     :uneven_row(found, expected) =>
       "this row has {found.with_noun("crossing")}, but the first has {expected}"
     :placed_twice(name) => "'{name}' is on the grid twice (an empty crossing is {empty_crossing})"
     :looks_alike(name, earlier) =>
-      "'{invisible.spell_out(name)}' differs from the key '{invisible.spell_out(earlier)}' "
+      "'{unseen.spell_out(name)}' differs from the key '{unseen.spell_out(earlier)}' "
         + "only by invisible characters"
     :empty_grid => "the grid has no keys: add a line such as 'row Esc Q W'"
-    :bad_weight(word) =>
-      "expected a weight, which is a whole number from 1 to 2^63 - 1" + invisible.note(word)
+    :no_weight | :bad_weight(_) => "expected a weight, which is a whole number from 1 to 2^63 - 1"
     :no_keys => "expected at least one key"
-    :unknown_key(name, lookalike) => "no key on the grid is named '{name}'"
-      + invisible.note(name)
-      + invisible.note(lookalike else "")
+    :unknown_key(name, _) => "no key on the grid is named '{name}'"
     :listed_twice(name) => "'{name}' is listed twice"
-    :bad_wires(axis, part) =>
-      "expected * or a list of {axis.name}s, such as 2 or 0,4-6" + invisible.note(part)
+    :no_wires(axis) | :bad_wires(axis, _) =>
+      "expected * or a list of {axis.name}s, such as 2 or 0,4-6"
     :backward_range(range) => "the range {range} runs backward"
     :unknown_wire(axis, number) => "the grid has no {axis.name} {number} (they count from 0)"
     :out_of_reach(name, start) =>
       "'{name}' starts at row {start.row}, column {start.column}, which is outside its reach"
+  }
+}
+
+// The words in which an invisible character could be the cause of the problem.
+fn Problem.suspect_words(self) -> List<Text> {
+  match self {
+    :bad_text(:control_character(word))
+      | :unknown_keyword(word)
+      | :bad_weight(word)
+      | :bad_wires(_, word)
+      | :unknown_key(word, none) => [word]
+    :unknown_key(name, some(lookalike)) => [name, lookalike]
+    else => []
   }
 }
 
@@ -114,45 +123,27 @@ fn split_statements(input: [u8]) -> List<Statement> {
     bytes = raw.strip_prefix("\u{feff}") else raw
     prove lines_of(input)[index] == bytes.word_list()
     line_number = index + 1
-    line = bytes.utf8() else fail Mistake { line_number, problem: :not_utf8 }
-    if has_line_break(line.trim()) { fail Mistake { line_number, problem: :stray_line_break } }
-    words = line.words().list()
-    first = words.first() else continue
-    if first.starts_with("#") { continue }
-    if words.first_where(word => word.chars.any(c => c.is_unsafe_to_print())) is some(word) {
-      fail Mistake { line_number, problem: :control_character(word) }
+    statement = parse_statement(line_number, bytes) catch Flaw(flaw) {
+      fail Mistake { line_number, problem: :bad_text(flaw) }
     }
 
-    if words.any(word => is_disguised(word)) {
-      fail Mistake { line_number, problem: :unseen_character }
-    }
-
-    keyword = parse_keyword(first)
-      else fail Mistake { line_number, problem: :unknown_keyword(first) }
-    prove Statement { line_number, keyword, words: copy words[1..] }.line() == bytes.word_list()
-    statements.push(Statement { line_number, keyword, words: copy words[1..] })
+    if statement is some(found) { statements.push(found) }
   }
 
   statements
 }
 
-// An editor may show any of these as the end of a line, even in a comment.
-fn has_line_break(text: Str) -> Bool {
-  text.chars.any(c => c is '\u{b}' | '\u{c}' | '\r' | '\u{85}' | '\u{2028}' | '\u{2029}')
-}
+// Returns none for a blank line or a comment.
+fn parse_statement(line_number: Int, line: [u8]) -> Statement? {
+  claim if succeeds { (result is not none) == is_statement(line.word_list()) }
+  claim if succeeds and result is some(statement) { statement.line() == line.word_list() }
 
-// Whether a name would look like two words, like none, or like an empty crossing.
-fn is_disguised(word: Str) -> Bool {
-  visible = invisible.strip(word)
-  word.chars.any(c => c.is_space())
-    or visible.is_empty()
-    or (visible == empty_crossing and word != empty_crossing)
-}
-
-// Returns the name of a key that differs from this one by invisible characters at most.
-fn find_lookalike(keyboard: Keyboard, name: Str) -> Text? {
-  visible = invisible.strip(name)
-  keyboard.names.first_where(other => invisible.strip(other) == visible)
+  words = unseen.decode_line(line).words().list()
+  first = try words.first()
+  if first.starts_with("#") { return none }
+  unseen.check_words(words)
+  keyword = parse_keyword(first) else fail Mistake { line_number, problem: :unknown_keyword(first) }
+  Statement { line_number, keyword, words: copy words[1..] }
 }
 
 fn parse_keyword(word: Str) -> Keyword? {
@@ -187,7 +178,7 @@ fn parse_grid(rows: [Statement]) -> Keyboard {
 
       if name == empty_crossing { continue }
       if keyboard.find(name) is not none { fail statement.mistake(:placed_twice(name)) }
-      if find_lookalike(keyboard, name) is some(earlier) {
+      if unseen.find_lookalike(keyboard.names, name) is some(earlier) {
         fail statement.mistake(:looks_alike(name, earlier))
       }
 
@@ -205,7 +196,7 @@ fn parse_combination(keyboard: Keyboard, statement: Statement, kind: Kind) -> Co
     gives_combination(statement.line(), keyboard.names, result)
   }
 
-  word = statement.words.first() else fail statement.mistake(:bad_weight(""))
+  word = statement.words.first() else fail statement.mistake(:no_weight)
   number = word.to_int() else fail statement.mistake(:bad_weight(word))
   weight = Weight.of(number) else fail statement.mistake(:bad_weight(word))
   Combination { kind, weight, keys: parse_keys(keyboard, statement, statement.words[1..]) }
@@ -246,9 +237,9 @@ fn parse_reach(keyboard: Keyboard, statement: Statement) -> Reach {
     gives_reach(statement.line(), keyboard.matrix, keyboard.names, result)
   }
 
-  row_list = statement.words.get(0) else fail statement.mistake(:bad_wires(:row, ""))
+  row_list = statement.words.get(0) else fail statement.mistake(:no_wires(:row))
   rows = parse_wires(statement, row_list, :row, keyboard.matrix.row_count)
-  column_list = statement.words.get(1) else fail statement.mistake(:bad_wires(:column, ""))
+  column_list = statement.words.get(1) else fail statement.mistake(:no_wires(:column))
   columns = parse_wires(statement, column_list, :column, keyboard.matrix.column_count)
   Reach { rows, columns, keys: parse_keys(keyboard, statement, statement.words[2..]) }
 }
@@ -299,7 +290,7 @@ fn parse_keys(keyboard: Keyboard, statement: Statement, names: [Str]) -> List<Ke
   var keys = List<KeyId>()
   for name in names {
     key = keyboard.find(name)
-      else fail statement.mistake(:unknown_key(name, find_lookalike(keyboard, name)))
+      else fail statement.mistake(:unknown_key(name, unseen.find_lookalike(keyboard.names, name)))
     if keys.has(key) { fail statement.mistake(:listed_twice(name)) }
     keys.push(key)
   }
