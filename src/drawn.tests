@@ -15,6 +15,33 @@ pub data Description {
   text: Text,
 }
 
+// What a description is drawn from. A value that's repeated in a list is drawn more often.
+pub data Style {
+  row_counts: List<Int>,
+  column_counts: List<Int>,
+  empty_count: Int?,  // if it's none, up to half of the crossings are empty
+  listing_sizes: List<Int>,
+  weights: List<Int>,
+}
+
+// Small weights make ties common, and the largest add up to more than an Int holds.
+pub const varied = Style {
+  row_counts: [1, 2, 2, 3, 3, 3, 4, 4],
+  column_counts: [1, 2, 3, 3, 3, 4, 4, 5],
+  empty_count: none,
+  listing_sizes: [1, 2, 3, 3, 3, 4, 4, 5, 6, 8],
+  weights: [1, 1, 2, 2, 3, 1000, Int.max_value() - 1, Int.max_value()],
+}
+
+// These give the search a lot to do, and many ties to break.
+pub const crowded = Style {
+  row_counts: [3],
+  column_counts: [4],
+  empty_count: 2,
+  listing_sizes: [2, 3, 4, 5],
+  weights: [1, 2, 3, 4],
+}
+
 pub fn can_reach(regions: [Region], name: Str, row: Int, column: Int) -> Bool {
   own = regions.filter(region => region.names.has(name))
   own.is_empty() or own.any(region => region.rows.has(row) and region.columns.has(column))
@@ -23,9 +50,9 @@ pub fn can_reach(regions: [Region], name: Str, row: Int, column: Int) -> Bool {
 // Many of these look like one another, or like the words of a description or a report.
 const key_names = "A a AA B Ctrl Ctrl2 é 界 7 # #1 + A+B - --- -[A]- row pin typing with masked"
 
-pub fn description(seed: u64) -> Description {
+pub fn description(seed: u64, style: Style = varied) -> Description {
   var rng = random.new(seed)
-  grid = draw_grid(edit rng)
+  grid = draw_grid(edit rng, style)
   names = grid.flat_map(row => row).filter(name => name != "--")
 
   var pin_lines = List<List<Text>>()
@@ -37,7 +64,11 @@ pub fn description(seed: u64) -> Description {
   for _ in 0..rng.below(14) {
     is_repeat = not listings.is_empty() and rng.chance(0.2)
     listings.push(
-      if is_repeat { draw_repeat(edit rng, listings) } else { draw_listing(edit rng, names) }
+      if is_repeat {
+        draw_repeat(edit rng, style, listings)
+      } else {
+        draw_listing(edit rng, style, names)
+      }
     )
   }
 
@@ -62,12 +93,14 @@ pub fn description(seed: u64) -> Description {
 
 fn pick(edit rng: random.Rng, choices: [Str]) -> Text { choices[rng.below(choices.size)] }
 
+fn pick_number(edit rng: random.Rng, choices: [Int]) -> Int { choices[rng.below(choices.size)] }
+
 // A grid has at least one key, and may have wires with none.
-fn draw_grid(edit rng: random.Rng) -> List<List<Text>> {
-  row_count = [1, 2, 2, 3, 3, 3, 4, 4][rng.below(8)]
-  column_count = [1, 2, 3, 3, 3, 4, 4, 5][rng.below(8)]
+fn draw_grid(edit rng: random.Rng, style: Style) -> List<List<Text>> {
+  row_count = pick_number(edit rng, style.row_counts)
+  column_count = pick_number(edit rng, style.column_counts)
   size = row_count * column_count
-  key_count = size - rng.below(size / 2 + 1)
+  key_count = size - (style.empty_count else rng.below(size / 2 + 1))
   var cells = rng.sample(key_names.words().list(), key_count).map(name => copy name)
   cells.grow_to(size, "--")
   rng.shuffle(edit cells)
@@ -115,20 +148,19 @@ fn draw_wires(edit rng: random.Rng, wire_count: Int) -> (List<Int>, Text) {
   (wires, items.join(","))
 }
 
-// Small weights make ties common, and the largest add up to more than an Int holds.
-fn draw_listing(edit rng: random.Rng, names: [Text]) -> Listing {
+fn draw_listing(edit rng: random.Rng, style: Style, names: [Text]) -> Listing {
   Listing {
     kind: pick(edit rng, ["essential", "shortcut", "typing"]),
-    weight: [1, 1, 2, 2, 3, 1000, Int.max_value() - 1, Int.max_value()][rng.below(8)],
-    names: rng.sample(names, min([1, 2, 3, 3, 3, 4, 4, 5, 6, 8][rng.below(10)], names.size)),
+    weight: pick_number(edit rng, style.weights),
+    names: rng.sample(names, min(pick_number(edit rng, style.listing_sizes), names.size)),
   }
 }
 
 // Lists some keys again: just as before, or in another order with a kind and weight of their own.
-fn draw_repeat(edit rng: random.Rng, listings: [Listing]) -> Listing {
+fn draw_repeat(edit rng: random.Rng, style: Style, listings: [Listing]) -> Listing {
   earlier = listings[rng.below(listings.size)]
   if rng.chance(0.6) { return earlier }
-  Listing { ..draw_listing(edit rng, earlier.names), names: earlier.names.reversed() }
+  Listing { ..draw_listing(edit rng, style, earlier.names), names: earlier.names.reversed() }
 }
 
 // Mixes the groups, and keeps the order within each.

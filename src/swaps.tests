@@ -1,7 +1,19 @@
 import random
-import ./keyboard { Kind, Weight }
-import ./model
+import ./drawn
+import ./keyboard { Weight }
 import ./parser { parse }
+import ./plain_search
+
+fn changes(
+  description: Str,
+  max_steps: Size?,
+  may_move: Bool,
+  min_weight: Weight = 1,
+) -> List<Change> {
+  var keyboard = parse(description)
+  keyboard.leave_out_lighter_than(min_weight)
+  suggest(keyboard, Layout(keyboard), max_steps, may_move).map(step => step.change)
+}
 
 // A swap is written as its two keys, and a move as its key, row and column.
 fn suggestions(
@@ -10,11 +22,10 @@ fn suggestions(
   may_move: Bool = false,
   min_weight: Weight = 1,
 ) -> List<Text> {
-  var keyboard = parse(description)
-  keyboard.leave_out_lighter_than(min_weight)
-  suggest(keyboard, Layout(keyboard), max_steps, may_move).map(step => match step.change {
-    :swap(first, second) => keyboard.names[first] + keyboard.names[second]
-    :move(key, to) => "{keyboard.names[key]}{to.row}{to.column}"
+  names = parse(description).names
+  changes(description, max_steps, may_move, min_weight).map(change => match change {
+    :swap(first, second) => names[first] + names[second]
+    :move(key, to) => "{names[key]}{to.row}{to.column}"
   })
 }
 
@@ -162,145 +173,23 @@ test "fixing a light essential shortcut doesn't excuse a new phantom" {
   expect suggestions(description + "shortcut 9 A C F\nessential 1 A C F", min_weight: 2) == []
 }
 
-// Small weights make ties common.
-fn random_description(seed: u64) -> Text {
-  var rng = random.new(seed), text = ""
-  names = "A B C D E F G H I J".words().list()
-  var cells = names + ["--", "--"]
-  rng.shuffle(edit cells)
-  for row in cells.chunks(4) { text.add("row {row.join(" ")}\n") }
-  for name in rng.sample(names, rng.below(4)) { text.add("pin {name}\n") }
-  for _ in 0..rng.below(10) {
-    kind = Kind.all[rng.below(Kind.all.size)]
-    keys = rng.sample(names, 2 + rng.below(4))
-    text.add("{kind.name} {1 + rng.below(4)} {keys.join(" ")}\n")
-  }
-
-  for name in rng.sample(names, [0, 0, 2, 6][rng.below(4)]) {
-    at = cells.find(name) else panic("it's on the grid")
-    text.add("reach {at / 4} * {name}\n")
-    if rng.chance(0.5) { text.add("reach * {at % 4},{rng.below(4)} {name}\n") }
-  }
-
-  text
-}
-
-fn can_go(keyboard: Keyboard, key: KeyId, place: Crossing) -> Bool {
-  own = keyboard.reaches.filter(reach => reach.keys.has(key))
-  own.is_empty() or own.any(reach => {
-    reach.rows.any(span => span.first <= place.row <= span.last)
-      and reach.columns.any(span => span.first <= place.column <= span.last)
-  })
-}
-
-fn clean_in(keyboard: Keyboard, places: [Crossing]) -> List<Combination> {
-  keyboard.weighed.filter(
-    listed => not model.is_ambiguous(places, listed.keys.map(key => places[key]))
-  )
-}
-
-fn reads_right(places: [Crossing], listed: Combination) -> Bool {
-  model.scan(places, listed.keys.map(key => places[key])).size == listed.keys.size
-}
-
-fn keys_read(places: [Crossing], listed: Combination) -> Set<KeyId> {
-  Set.of(model.scan(places, listed.keys.map(key => places[key])).filter_map(at => places.find(at)))
-}
-
-fn ambiguous_triples_in(places: [Crossing]) -> Int {
-  model.subsets(places, 3).count(held => held.size == 3 and model.is_ambiguous(places, held))
-}
-
-fn score(listings: [Combination], min_weight: Int) -> (Int, Int) {
-  counted = listings.filter(listed => listed.weight >= min_weight)
-  essential = counted.filter(listed => listed.kind is :essential)
-  (Set.of(essential.map(listed => listed.keys.sorted())).size, counted.sum(listed => listed.weight))
-}
-
-// Each step's name and the places after it, in the order that breaks the last ties.
-fn all_steps(
-  keyboard: Keyboard,
-  places: [Crossing],
-  may_move: Bool,
-) -> List<(Text, List<Crossing>)> {
-  var moves = List<(Text, List<Crossing>)>(), trades = List<(Text, List<Crossing>)>()
-  for key, name in keyboard.names {
-    for row in 0..keyboard.matrix.row_count {
-      for column in 0..keyboard.matrix.column_count {
-        var moved = copy places
-        moved[key] = Crossing { row, column }
-        if may_move and not places.has(moved[key]) { moves.push(("{name}{row}{column}", moved)) }
-      }
-    }
-
-    for other, other_name in keyboard.names {
-      var moved = copy places
-      moved.swap(key, other)
-      trades.push((name + other_name, moved))
-    }
-  }
-
-  moves + trades
-}
-
-// Scores every step from scratch, by scanning. The keyboard has all of its combinations.
-fn plain_suggestions(
-  keyboard: Keyboard,
-  places: [Crossing],
-  may_move: Bool,
-  min_weight: Int,
-) -> List<Text> {
-  clean = clean_in(keyboard, places)
-  essential = keyboard.weighed.filter(listed => listed.kind is :essential)
-  working = essential.filter(listed => reads_right(places, listed))
-  helpful = all_steps(keyboard, places, may_move).filter(((_, moved)) => {
-    now_clean = clean_in(keyboard, moved)
-    keyboard.pinned.all(key => moved[key] == places[key])
-      and keyboard.reaches.all(reach => reach.keys.all(key => can_go(keyboard, key, moved[key])))
-      and clean.all(listed => listed.kind is not :essential or now_clean.has(listed))
-      and working.all(listed => reads_right(moved, listed))
-      and score(now_clean, min_weight) > score(clean, min_weight)
-      and (score(now_clean, min_weight).0 > score(clean, min_weight).0
-        or essential.all(listed => keys_read(places, listed).has_all(keys_read(moved, listed))))
-  })
-
-  (name, next) = helpful.min_by(((_, moved)) => {
-    (essentials, weight) = score(clean_in(keyboard, moved), min_weight)
-    disturbed = keyboard.weighed.filter(listed => listed.keys.any(key => moved[key] != places[key]))
-    (-essentials, -weight, score(disturbed, min_weight).1, ambiguous_triples_in(moved))
-  }) else return []
-
-  [name] + plain_suggestions(keyboard, next, may_move, min_weight)
-}
-
-test "takes the best allowed step each time, until none helps" (seed: u64) {
-  description = random_description(seed)
-  keyboard = parse(description)
-  for may_move in [false, true] {
-    expected = plain_suggestions(keyboard, keyboard.matrix.keys, may_move, min_weight: 1)
-    expect suggestions(description, none, may_move) == expected
-    expect suggestions(description, 1, may_move) == expected.first_items(1)
-  }
-}
-
-// The drawn weights are 1 to 4.
+// The weights of a crowded description are 1 to 4.
 type CutOff = Int where 2 <= it <= 4
 
-test "takes the best allowed step for the combinations that aren't light" (
-  seed: u64,
-  min_weight: CutOff,
-) {
-  description = random_description(seed)
-  keyboard = parse(description)
-  for may_move in [false, true] {
-    expect suggestions(description, none, may_move, min_weight)
-      == plain_suggestions(keyboard, keyboard.matrix.keys, may_move, min_weight)
+test "takes the best allowed step each time, until none helps" (seed: u64, cut_off: CutOff) {
+  given = drawn.description(seed, drawn.crowded)
+  for min_weight in [1, Int(cut_off)] {
+    for may_move in [false, true] {
+      expected = plain_search.suggest(given, may_move, min_weight)
+      expect changes(given.text, none, may_move, min_weight) == expected
+      expect changes(given.text, 1, may_move, min_weight) == expected.first_items(1)
+    }
   }
 }
 
 test "listing an essential shortcut again adds its weight, and nothing else" (seed: u64) {
   var rng = random.new(seed), as_essential = "", as_typing = ""
-  description = random_description(seed).replace("shortcut", "essential")
+  description = drawn.description(seed, drawn.crowded).text.replace("shortcut", "essential") + "\n"
   keyboard = parse(description)
   for listed in keyboard.weighed.filter(listed => listed.kind is :essential) {
     for _ in 0..rng.below(4) {
@@ -311,7 +200,7 @@ test "listing an essential shortcut again adds its weight, and nothing else" (se
   }
 
   for may_move in [false, true] {
-    expect suggestions(description + as_essential, none, may_move)
-      == suggestions(description + as_typing, none, may_move)
+    expect changes(description + as_essential, none, may_move)
+      == changes(description + as_typing, none, may_move)
   }
 }
