@@ -5,6 +5,9 @@ import ./drawn { Description, Listing }
 import ./matrix { Crossing }
 import ./model
 
+// The options that the command was given.
+pub data Request { max_steps: Size? = none, may_move: Bool = false, min_weight: Int? = none }
+
 type Grid { rows: List<List<Text>> }
 
 fn Grid.crossings(self) -> List<Crossing> {
@@ -59,17 +62,6 @@ fn Grid.new_phantoms(self, before: Grid, listing: Listing) -> List<Text> {
   @reading(listing).filter(name => not was_read.has(name))
 }
 
-// A step may add a phantom to any essential listing only if it fixes one that isn't light.
-fn Grid.excuses_phantoms(self, before: Grid, given: Description, min_weight: Int) -> Bool {
-  essentials = given.listings.filter(listing => listing.kind == "essential")
-  essentials.all(listing => @new_phantoms(before, listing).is_empty())
-    or essentials.any(
-      listing => listing.weight >= min_weight
-        and before.is_troubled(listing)
-        and not @is_troubled(listing)
-    )
-}
-
 fn Grid.keeps_pins(self, given: Description) -> Bool {
   start = Grid { rows: given.grid }
   given.pins.all(name => @place_of(name) == start.place_of(name))
@@ -91,11 +83,9 @@ fn Grid.troubled_listings(self, listings: [Listing]) -> List<Listing> {
 
 fn rank(listing: Listing) -> (Bool, Int) { (listing.kind == "essential", listing.weight) }
 
-fn without_light(given: Description, min_weight: Int) -> List<Listing> {
-  given.listings.filter(listing => listing.weight >= min_weight)
+fn essentials(listings: [Listing]) -> List<Listing> {
+  listings.filter(each => each.kind == "essential")
 }
-
-fn essential_count(listings: [Listing]) -> Int { listings.count(each => each.kind == "essential") }
 
 fn weight(listings: [Listing]) -> i128 { listings.sum(each => i128(each.weight)) }
 
@@ -109,11 +99,21 @@ fn summary(troubled: [Listing], listings: [Listing]) -> Text {
   if troubled.is_empty() { return share }
 
   weights = [troubled, listings].map(some_listings => weight(some_listings).text().with_commas())
-  "{share} ({essential_count(troubled)} essential), weight {weights[0]} of {weights[1]}"
+  "{share} ({essentials(troubled).size} essential), weight {weights[0]} of {weights[1]}"
 }
 
-// The lines of the report that are yet to be read.
-type Reader { lines: List<Text> }
+type Reader {
+  given: Description,
+  request: Request,
+  weighed: List<Listing>,  // the listings that aren't light
+  lines: List<Text>,       // the lines of the report that are yet to be read
+}
+
+fn Reader.light_count(self) -> Int { @given.listings.size - @weighed.size }
+
+fn Reader.min_weight_text(self) -> Text {
+  (@request.min_weight else panic("nothing is light without a cut-off")).with_commas()
+}
 
 fn Reader.next(edit self) -> Text {
   expect not @lines.is_empty()
@@ -132,20 +132,20 @@ fn Reader.expect_titles(edit self, label: Str, listings: [Listing]) {
   @expect_lines(listings.map(listing => "  {label} {title(listing)}"))
 }
 
-pub fn check_report(
-  given: Description,
-  max_steps: Size?,
-  may_move: Bool,
-  min_weight: Int,
-  report: Str,
-) {
-  var reader = Reader { lines: report.split('\n').map(line => copy line) }
+pub fn check_report(given: Description, request: Request, report: Str) {
+  var reader = Reader {
+    given,
+    request,
+    weighed: given.listings.filter(listing => listing.weight >= (request.min_weight else 1)),
+    lines: report.split('\n').map(line => copy line),
+  }
+
   grid = Grid { rows: given.grid }
   wires = "{grid.rows.size.with_noun("row")} and {grid.rows[0].size.with_noun("column")}"
   reader.expect_lines(["{grid.keys().size.with_noun("key")} on {wires}", ""])
   reader.check_counts(grid)
-  reader.check_troubles(grid, given, min_weight)
-  reader.check_suggestions(given, max_steps, may_move, min_weight)
+  reader.check_troubles(grid)
+  reader.check_suggestions(grid)
   expect reader.lines == [""]
 }
 
@@ -163,13 +163,12 @@ fn Reader.check_counts(edit self, grid: Grid) {
   @expect_lines([""])
 }
 
-fn Reader.check_troubles(edit self, grid: Grid, given: Description, min_weight: Int) {
-  listings = without_light(given, min_weight)
-  troubled = grid.troubled_listings(listings)
-  @expect_lines(["Troubled: {summary(troubled, listings)}"])
-  if listings != given.listings {
-    light = (given.listings.size - listings.size).with_noun("listed combination")
-    @expect_lines(["Left out: {light} lighter than {min_weight.with_commas()}"])
+fn Reader.check_troubles(edit self, grid: Grid) {
+  troubled = grid.troubled_listings(@weighed)
+  @expect_lines(["Troubled: {summary(troubled, @weighed)}"])
+  if @light_count() > 0 {
+    light = @light_count().with_noun("listed combination")
+    @expect_lines(["Left out: {light} lighter than {@min_weight_text()}"])
   }
 
   @expect_lines([""])
@@ -206,23 +205,16 @@ fn check_path(grid: Grid, others: [Crossing], key: Crossing, path: Str) {
   expect model.subsets(others, hop_count - 1).all(fewer => model.scan([key], fewer).is_empty())
 }
 
-fn Reader.check_suggestions(
-  edit self,
-  given: Description,
-  max_steps: Size?,
-  may_move: Bool,
-  min_weight: Int,
-) {
-  listings = without_light(given, min_weight)
-  var grid = Grid { rows: given.grid }, step_count = 0, has_moved = false
-  if grid.troubled_listings(listings).is_empty() { return @expect_lines(["No swaps are needed."]) }
+fn Reader.check_suggestions(edit self, start: Grid) {
+  var grid = start, step_count = 0, has_moved = false
+  if grid.troubled_listings(@weighed).is_empty() { return @expect_lines(["No swaps are needed."]) }
 
   if @lines[0].starts_with("Make") {
-    noun = if may_move { "changes" } else { "swaps" }
+    noun = if @request.may_move { "changes" } else { "swaps" }
     @expect_lines(["Make these {noun} in order. You can stop after any of them.", ""])
     while step_count == 0 or @lines[0] != "The grid after these {noun}:" {
       step_count += 1
-      after = @check_step(given, may_move, min_weight, grid, step_count)
+      after = @check_step(grid, step_count)
       if after.keys() != grid.keys() { has_moved = true }
       grid = after
     }
@@ -237,30 +229,30 @@ fn Reader.check_suggestions(
     @check_counts(grid)
   }
 
-  if max_steps is some(limit) { expect step_count <= limit }
-  left = grid.troubled_listings(listings)
-  if left.is_empty() and listings == given.listings {
+  if @request.max_steps is some(limit) { expect step_count <= limit }
+  left = grid.troubled_listings(@weighed)
+  if left.is_empty() and @light_count() == 0 {
     @expect_lines(["Every listed combination is now clean."])
   } else if left.is_empty() {
-    @expect_lines(["Every combination of weight {min_weight.with_commas()} or more is now clean."])
-  } else if step_count == max_steps {
+    @expect_lines(["Every combination of weight {@min_weight_text()} or more is now clean."])
+  } else if step_count == @request.max_steps {
     @expect_lines(["The search stopped at --max-swaps."])
   } else {
-    kinds = if may_move { "swap or move" } else { "swap" }
+    kinds = if @request.may_move { "swap or move" } else { "swap" }
     @expect_lines(["No single allowed {kinds} improves on that."])
-    expect gains(given, may_move, min_weight, grid).all(gain => gain <= (0, 0))
+    expect @gains(grid).all(gain => gain <= (0, 0))
   }
 
   @expect_titles("still troubled:", left)
 }
 
 // Returns the grid after a line such as "1. Move A (row 0, column 1) to row 2, column 0".
-fn Reader.follow_step(edit self, before: Grid, may_move: Bool, number: Int) -> Grid {
+fn Reader.follow_step(edit self, before: Grid, number: Int) -> Grid {
   line = @next()
   words = line.words().list()
   expect words.size > 8
   first = words[2]
-  if may_move and words[1] == "Move" {
+  if @request.may_move and words[1] == "Move" {
     to = before.crossings().first_where(to => {
       line == "{number}. Move {before.placed(first)} to row {to.row}, column {to.column}"
     }) else panic("not a move: {line}")
@@ -275,33 +267,24 @@ fn Reader.follow_step(edit self, before: Grid, may_move: Bool, number: Int) -> G
 }
 
 // Returns the grid after the step.
-fn Reader.check_step(
-  edit self,
-  given: Description,
-  may_move: Bool,
-  min_weight: Int,
-  before: Grid,
-  number: Int,
-) -> Grid {
-  after = @follow_step(before, may_move, number)
-  listings = without_light(given, min_weight)
-  was_troubled = before.troubled_listings(listings)
-  troubled = after.troubled_listings(listings)
+fn Reader.check_step(edit self, before: Grid, number: Int) -> Grid {
+  after = @follow_step(before, number)
+  was_troubled = before.troubled_listings(@weighed)
+  troubled = after.troubled_listings(@weighed)
   broken = troubled.filter(listing => not before.is_troubled(listing))
-  expect after.keeps_pins(given) and after.is_within_reach(given)
-  expect after.keeps_essentials(before, given) and after.excuses_phantoms(before, given, min_weight)
+  expect @allows(before, after)
   expect gain(was_troubled, troubled) > (0, 0)
-  expect gain(was_troubled, troubled) == gains(given, may_move, min_weight, before).max()
+  expect gain(was_troubled, troubled) == @gains(before).max()
 
   @expect_titles("fixes", was_troubled.filter(listing => not after.is_troubled(listing)))
   @expect_titles("breaks", broken)
-  for listing in troubled.filter(listing => listing.kind == "essential") {
+  for listing in essentials(troubled) {
     for name in after.new_phantoms(before, listing) {
       @expect_titles("new phantom {name} in", [listing])
     }
   }
 
-  @expect_lines(["  now troubled: {summary(troubled, listings)}", ""])
+  @expect_lines(["  now troubled: {summary(troubled, @weighed)}", ""])
   after
 }
 
@@ -319,7 +302,7 @@ fn Grid.exchanged(self, a: Crossing, b: Crossing) -> Grid {
 
 // The same keys are one shortcut, however often they're listed, and in whatever order.
 fn essential_shortcuts(listings: [Listing]) -> Set<List<Text>> {
-  Set.of(listings.filter(each => each.kind == "essential").map(each => each.names.sorted()))
+  Set.of(essentials(listings).map(each => each.names.sorted()))
 }
 
 fn gain(was_troubled: [Listing], troubled: [Listing]) -> (Int, i128) {
@@ -329,21 +312,33 @@ fn gain(was_troubled: [Listing], troubled: [Listing]) -> (Int, i128) {
   )
 }
 
-// The gain of each step that keeps to the pins, the reach and the rules for essential shortcuts.
-fn gains(given: Description, may_move: Bool, min_weight: Int, grid: Grid) -> List<(Int, i128)> {
-  listings = without_light(given, min_weight)
-  was_troubled = grid.troubled_listings(listings)
-  places = if may_move { grid.crossings() } else { grid.keys() }
+// The gain of each step that's allowed.
+fn Reader.gains(self, before: Grid) -> List<(Int, i128)> {
+  was_troubled = before.troubled_listings(@weighed)
+  places = if @request.may_move { before.crossings() } else { before.keys() }
   var found = List<(Int, i128)>()
   for at, first in places {
     for second in places[..at] {
-      after = grid.exchanged(first, second)
-      if not after.keeps_pins(given) or not after.is_within_reach(given) { continue }
-      if not after.keeps_essentials(grid, given) { continue }
-      if not after.excuses_phantoms(grid, given, min_weight) { continue }
-      found.push(gain(was_troubled, after.troubled_listings(listings)))
+      after = before.exchanged(first, second)
+      if @allows(before, after) {
+        found.push(gain(was_troubled, after.troubled_listings(@weighed)))
+      }
     }
   }
 
   found
+}
+
+fn Reader.allows(self, before: Grid, after: Grid) -> Bool {
+  after.keeps_pins(@given)
+    and after.is_within_reach(@given)
+    and after.keeps_essentials(before, @given)
+    and @excuses_phantoms(before, after)
+}
+
+// A step may add a phantom to any essential listing only if it fixes one that isn't light.
+fn Reader.excuses_phantoms(self, before: Grid, after: Grid) -> Bool {
+  essentials(@given.listings).all(listing => after.new_phantoms(before, listing).is_empty())
+    or essentials(@weighed)
+      .any(listing => before.is_troubled(listing) and not after.is_troubled(listing))
 }

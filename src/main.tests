@@ -27,7 +27,7 @@ fn check_drawn(seed: u64, max_steps: Size?, may_move: Bool, min_weight: Int? = n
   if min_weight is some(weight) { options.add(" --min-weight {weight}") }
   outcome = run_command(options, input: given.text)
   expect outcome.exit_code == 0 and outcome.stderr == ""
-  audit.check_report(given, max_steps, may_move, min_weight else 1, outcome.stdout)
+  audit.check_report(given, audit.Request { max_steps, may_move, min_weight }, outcome.stdout)
   outcome.stdout
 }
 
