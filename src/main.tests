@@ -1,6 +1,4 @@
 import server/scenarios { CommandResult, run_command, start_command }
-import ./audit
-import ./drawn
 
 const small: Str = embed "../examples/small.txt"
 const small_report: Str = embed "../examples/small.out"
@@ -8,7 +6,7 @@ const reach: Str = embed "../examples/reach.txt"
 const reach_report: Str = embed "../examples/reach.out"
 const reach_moves_report: Str = embed "../examples/reach-moves.out"
 
-fn with_tool(scene: fn()) {
+pub fn with_tool(scene: fn()) {
   scenarios.run(main, autostart: false, files: [("small.txt", small)], scene)
 }
 
@@ -17,90 +15,6 @@ test "reports on a file or on standard input" with scenarios {
     expect run_command("small.txt") == CommandResult { stdout: small_report }
     expect run_command("", input: small) == CommandResult { stdout: small_report }
     expect run_command("-", input: small) == CommandResult { stdout: small_report }
-  })
-}
-
-fn check_drawn(seed: u64, max_steps: Size?, may_move: Bool, min_weight: Int? = none) -> Text {
-  given = drawn.description(seed)
-  var options = max_steps.map(limit => "--max-swaps {limit}") else ""
-  if may_move { options.add(" --moves") }
-  if min_weight is some(weight) { options.add(" --min-weight {weight}") }
-  outcome = run_command(options, input: given.text)
-  expect outcome.exit_code == 0 and outcome.stderr == ""
-  audit.check_report(given, audit.Request { max_steps, may_move, min_weight }, outcome.stdout)
-  outcome.stdout
-}
-
-type StepLimit = Int where 0 <= it <= 3
-
-test "the report on a drawn description keeps every rule" (seed: u64, limit: StepLimit?)
-    with scenarios {
-  with_tool(() => {
-    for may_move in [false, true] { _ = check_drawn(seed, limit, may_move) }
-  })
-}
-
-// The test above would pass on descriptions that were too easy to need these lines.
-test "drawn descriptions lead to every kind of line" with scenarios {
-  set_time_limit(120s)
-  with_tool(() => {
-    reports = List.filled_by(
-      150,
-      seed => check_drawn(u64(seed), if seed % 5 == 0 { 1 } else { none }, may_move: false),
-    )
-    for start in [
-      "  phantom", "  masked", "  fixes", "  breaks", "  still troubled", "3. Swap", "No swaps",
-      "No single", "The search stopped", "Every listed", "  new phantom",
-    ] {
-      expect reports.any(report => report.contains("\n{start}"))
-    }
-  })
-}
-
-test "drawn descriptions lead to every kind of line with --moves" with scenarios {
-  set_time_limit(120s)
-  with_tool(() => {
-    reports = List.filled_by(150, seed => check_drawn(u64(seed), none, may_move: true))
-    for start in ["1. Swap", "2. Move", "  breaks", "The counts after", "No single", "No swaps"] {
-      expect reports.any(report => report.contains("\n{start}"))
-    }
-
-    expect reports.any(report => report.contains("\n1. Swap") and not report.contains("The counts"))
-  })
-}
-
-// Each of these is a weight that's drawn, or is just above one.
-const cut_offs = [1, 2, 3, 4, 1000, 1001, Int.max_value()]
-
-test "the report with --min-weight keeps every rule" (seed: u64, limit: StepLimit?, pick: u8)
-    with scenarios {
-  min_weight = cut_offs[Int(pick) % cut_offs.size]
-  with_tool(() => {
-    for may_move in [false, true] { _ = check_drawn(seed, limit, may_move, min_weight) }
-  })
-}
-
-test "drawn descriptions lead to every kind of line with --min-weight" with scenarios {
-  set_time_limit(120s)
-  with_tool(() => {
-    reports = List.filled_by(150, seed => {
-      limit: Size? = if seed % 5 == 0 { 1 } else { none }
-      check_drawn(u64(seed), limit, seed % 2 == 0, cut_offs[seed % cut_offs.size])
-    })
-
-    with_light = reports.filter(report => report.contains("\nLeft out: "))
-    for start in [
-      "1. Move",
-      "2. Swap",
-      "  breaks",
-      "  still troubled",
-      "No swaps",
-      "No single",
-      "The search stopped",
-      "Every combination of weight",
-    ] {
-      expect with_light.any(report => report.contains("\n{start}"))
-    }
   })
 }
 
