@@ -1,7 +1,7 @@
 import server/scenarios { CommandResult, run_command, start_command }
 
-const small: Str = embed "../examples/small.txt"
-const small_report: Str = embed "../examples/small.out"
+pub const small: Str = embed "../examples/small.txt"
+pub const small_report: Str = embed "../examples/small.out"
 
 pub fn with_tool(scene: fn()) {
   scenarios.run(main, autostart: false, files: [("small.txt", small)], scene)
@@ -70,277 +70,6 @@ test "a reader that goes away ends the tool with 141" with scenarios {
     process.close_output()
     expect process.wait_for_exit(1m) == 141
   })
-}
-
-test "--min-weight leaves a light combination out of every line and total" with scenarios {
-  expect_report(
-    "--min-weight 20 small.txt",
-    "",
-    """
-      10 keys on 3 rows and 4 columns
-
-      Keys held  Combinations  Clean  Ambiguous
-              1            10     10          0
-              2            45     45          0
-              3           120     92         28
-              4           210     71        139
-              5           252     12        240
-
-      Troubled: 2 of 4 listed combinations (1 essential), weight 140 of 250
-      Left out: 1 listed combination lighter than 20
-
-      Ctrl+Alt+Del (essential, weight 100)
-        phantom Shift: row 1 -[Del]- column 1 -[Alt]- row 0 -[Ctrl]- column 0
-
-      Ctrl+Shift+T (shortcut, weight 40)
-        phantom Esc: row 0 -[Ctrl]- column 0 -[Shift]- row 1 -[T]- column 2
-
-      Make these swaps in order. You can stop after any of them.
-
-      1. Swap Alt (row 0, column 1) with H (row 1, column 3)
-        fixes Ctrl+Alt+Del (essential, weight 100)
-        now troubled: 1 of 4 listed combinations (0 essential), weight 40 of 250
-
-      2. Swap T (row 1, column 2) with E (row 2, column 2)
-        fixes Ctrl+Shift+T (shortcut, weight 40)
-        now troubled: 0 of 4 listed combinations
-
-      The grid after these swaps:
-
-      row  Ctrl   H    Esc  --
-      row  Shift  Del  E    Alt
-      row  --     S    T    Z
-
-      Every combination of weight 20 or more is now clean.
-
-      """,
-  )
-}
-
-test "a listing at the cut-off stays, and a repeated one is judged by its own weight"
-    with scenarios {
-  input = "row A B C\nrow D E --\nrow -- F G\nshortcut 10 A B D\ntyping 9 A B E\ntyping 9 A B E\n"
-  expect_report("--min-weight 10", input, """
-    7 keys on 3 rows and 3 columns
-
-    Keys held  Combinations  Clean  Ambiguous
-            1             7      7          0
-            2            21     21          0
-            3            35     27          8
-            4            35      9         26
-            5            21      0         21
-
-    Troubled: 1 of 1 listed combination (0 essential), weight 10 of 10
-    Left out: 2 listed combinations lighter than 10
-
-    A+B+D (shortcut, weight 10)
-      phantom E: row 1 -[D]- column 0 -[A]- row 0 -[B]- column 1
-
-    Make these swaps in order. You can stop after any of them.
-
-    1. Swap A (row 0, column 0) with C (row 0, column 2)
-      fixes A+B+D (shortcut, weight 10)
-      now troubled: 0 of 1 listed combination
-
-    The grid after these swaps:
-
-    row  C   B  A
-    row  D   E  --
-    row  --  F  G
-
-    Every combination of weight 10 or more is now clean.
-
-    """)
-}
-
-test "light combinations don't count in the tie on the moved keys' weight" with scenarios {
-  input = """
-    row A B --
-    row C D --
-    row -- -- E
-    pin A B D
-    shortcut 10 A B C
-    typing 9 A B E
-    typing 9 A D E
-
-    """
-  expect_report("--min-weight 10", input, """
-    5 keys on 3 rows and 3 columns
-
-    Keys held  Combinations  Clean  Ambiguous
-            1             5      5          0
-            2            10     10          0
-            3            10      6          4
-            4             5      0          5
-            5             1      0          1
-
-    Troubled: 1 of 1 listed combination (0 essential), weight 10 of 10
-    Left out: 2 listed combinations lighter than 10
-
-    A+B+C (shortcut, weight 10)
-      phantom D: row 1 -[C]- column 0 -[A]- row 0 -[B]- column 1
-
-    Make these swaps in order. You can stop after any of them.
-
-    1. Swap C (row 1, column 0) with E (row 2, column 2)
-      fixes A+B+C (shortcut, weight 10)
-      now troubled: 0 of 1 listed combination
-
-    The grid after these swaps:
-
-    row  A   B   --
-    row  E   D   --
-    row  --  --  C
-
-    Every combination of weight 10 or more is now clean.
-
-    """)
-}
-
-test "the cut-off is printed with commas" with scenarios {
-  input = "row A B --\nrow C D --\nrow -- -- E\nshortcut 2000 A B C\ntyping 999 A D\n"
-  expect_report("--min-weight 1000", input, """
-    5 keys on 3 rows and 3 columns
-
-    Keys held  Combinations  Clean  Ambiguous
-            1             5      5          0
-            2            10     10          0
-            3            10      6          4
-            4             5      0          5
-            5             1      0          1
-
-    Troubled: 1 of 1 listed combination (0 essential), weight 2,000 of 2,000
-    Left out: 1 listed combination lighter than 1,000
-
-    A+B+C (shortcut, weight 2,000)
-      phantom D: row 1 -[C]- column 0 -[A]- row 0 -[B]- column 1
-
-    Make these swaps in order. You can stop after any of them.
-
-    1. Swap A (row 0, column 0) with E (row 2, column 2)
-      fixes A+B+C (shortcut, weight 2,000)
-      now troubled: 0 of 1 listed combination
-
-    The grid after these swaps:
-
-    row  E   B   --
-    row  C   D   --
-    row  --  --  A
-
-    Every combination of weight 1,000 or more is now clean.
-
-    """)
-}
-
-test "--min-weight works with --moves, --max-swaps and reach lines" with scenarios {
-  input = """
-    row A B -- --
-    row C D -- --
-    row -- -- E F
-    row -- -- G H
-    reach 0-1 * A B C D
-    essential 50 A B C
-    shortcut 20 E F G
-    typing 4 E F H
-    typing 3 B C D
-
-    """
-  expect_report("--min-weight 5 --moves --max-swaps 1", input, """
-    8 keys on 4 rows and 4 columns
-
-    Keys held  Combinations  Clean  Ambiguous
-            1             8      8          0
-            2            28     28          0
-            3            56     48          8
-            4            70     36         34
-            5            56      0         56
-
-    Troubled: 2 of 2 listed combinations (1 essential), weight 70 of 70
-    Left out: 2 listed combinations lighter than 5
-
-    A+B+C (essential, weight 50)
-      phantom D: row 1 -[C]- column 0 -[A]- row 0 -[B]- column 1
-
-    E+F+G (shortcut, weight 20)
-      phantom H: row 3 -[G]- column 2 -[E]- row 2 -[F]- column 3
-
-    Make these changes in order. You can stop after any of them.
-
-    1. Move D (row 1, column 1) to row 0, column 2
-      fixes A+B+C (essential, weight 50)
-      now troubled: 1 of 2 listed combinations (0 essential), weight 20 of 70
-
-    The grid after these changes:
-
-    row  A   B   D   --
-    row  C   --  --  --
-    row  --  --  E   F
-    row  --  --  G   H
-
-    The counts after these changes:
-
-    Keys held  Combinations  Clean  Ambiguous
-            1             8      8          0
-            2            28     28          0
-            3            56     52          4
-            4            70     53         17
-            5            56     28         28
-
-    The search stopped at --max-swaps.
-      still troubled: E+F+G (shortcut, weight 20)
-
-    """)
-}
-
-test "no swaps are needed if every combination is light" with scenarios {
-  input = "row A B --\nrow C D --\nshortcut 7 A B C\n"
-  expect_report("--min-weight 8 --moves", input, """
-    4 keys on 2 rows and 3 columns
-
-    Keys held  Combinations  Clean  Ambiguous
-            1             4      4          0
-            2             6      6          0
-            3             4      0          4
-            4             1      0          1
-            5             0      0          0
-
-    Troubled: 0 of 0 listed combinations
-    Left out: 1 listed combination lighter than 8
-
-    No swaps are needed.
-
-    """)
-}
-
-test "--min-weight takes what a weight can be, and nothing else" with scenarios {
-  with_tool(() => {
-    input = "row A B\nrow C D\nshortcut 7 A B C\n"
-    for value in [
-      "0", "-1", "1.5", "1e3", "1,000", "1_000", "0x10", "ten", "9223372036854775808", "",
-    ] {
-      outcome = run_command("--min-weight {value}", input)
-      expect outcome.exit_code == 2 and outcome.stdout == ""
-      expect outcome.stderr.contains("--min-weight")
-    }
-
-    for value in ["8", "08", "+8", "{Int.max_value()}"] {
-      expect run_command("--min-weight {value}", input).stdout.contains("\nLeft out: 1 ")
-    }
-  })
-}
-
-test "a mistake on a light line is still a mistake" with scenarios {
-  with_tool(() => {
-    input = "row A B\nrow C D\nshortcut 20 A B C\ntyping 1 A Zed\n"
-    expect run_command("--min-weight 10", input) == CommandResult {
-      exit_code: 1,
-      stderr: "phantom-keys: line 4: no key on the grid is named 'Zed'\n",
-    }
-  })
-}
-
-test "--min-weight changes nothing if nothing is light" with scenarios {
-  expect_report("--min-weight {each(1, 10)}", small, small_report)
 }
 
 // Swapping C with D would fix A+B+D, and turn the phantom Y into Power and Z.
