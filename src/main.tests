@@ -44,6 +44,13 @@ test "--max-swaps cuts the search short" with scenarios {
   })
 }
 
+test "--max-swaps 0 only explains the trouble" with scenarios {
+  input = "row A B --\nrow -- C D\nrow E -- F\ntyping 4 A B C D F\n"
+  report = checked_report("--max-swaps 0", input, saved_as: "no_steps")
+  expect report.contains("  phantom E: row 2 -[F]- column 2 -[D]- row 1 -[C]-")
+  expect report.contains("The search stopped at --max-swaps.")
+}
+
 test "a mistake in the description exits with 1, and one in the command with 2" with scenarios {
   with_tool(() => {
     expect run_command("", input: "row A\npin B") == CommandResult {

@@ -9,12 +9,37 @@ test "files that each begin with a byte order mark can be joined" with scenarios
   expect report.contains("1. Swap A (row 0, column 0) with E")
 }
 
+test "a description may have CR LF, tabs, and keys named #, 1 and KP+" with scenarios {
+  input = "# a keypad\r\nrow\tCtrl KP+ --\r\nrow\t# 1 Q\r\npin Ctrl\r\nshortcut 1 1 KP+ Ctrl\r\n"
+  report = checked_report("-", input, saved_as: "keypad")
+  expect report.contains("1 + KP+ + Ctrl (shortcut, weight 1)\n  phantom #")
+}
+
 test "a key that starts outside its reach is a mistake" with scenarios {
   with_tool(() => {
     input = "row Ctrl Alt --\nrow Shift Del --\nreach 0 * Ctrl Shift\nreach 1 1-2 Shift\n"
     expect run_command("", input) == CommandResult {
       exit_code: 1,
       stderr: "phantom-keys: line 3: 'Shift' starts at row 1, column 0, which is outside its reach\n",
+    }
+  })
+}
+
+test "a reach line with no columns is a mistake" with scenarios {
+  with_tool(() => {
+    expect run_command("", input: "row A B\nrow C D\nreach 0\n") == CommandResult {
+      exit_code: 1,
+      stderr: "phantom-keys: line 3: expected * or a list of columns, such as 2 or 0,4-6\n",
+    }
+  })
+}
+
+test "an unknown key is pointed to its lookalike on the grid" with scenarios {
+  with_tool(() => {
+    expect run_command("", input: "row A\u{200b} B\nrow C D\npin A\n") == CommandResult {
+      exit_code: 1,
+      stderr: "phantom-keys: line 3: no key on the grid is named 'A' "
+        + "('A<U+200B>' has an invisible character in it)\n",
     }
   })
 }

@@ -78,3 +78,38 @@ test "the weights of an essential shortcut's listings still add up" with scenari
   expect report.contains("  fixes A+B+D (essential, weight 60)")
   expect report.contains("  still troubled: C+D+F")
 }
+
+test "an essential shortcut whose keys only mask each other isn't given a phantom" with scenarios {
+  input = "row A B C\nrow D E F\npin A B E F\nessential 9 A B D E\nessential 1 A B D\n"
+  report = checked_report("", input, saved_as: "masked_essential")
+  expect report.contains("A+B+D+E (essential, weight 9)\n  masked A")
+  expect not report.contains("1. Swap")
+}
+
+test "an essential shortcut is fixed even at the cost of the largest weights" with scenarios {
+  input = """
+    row A B C
+    row D E F
+    pin A B E F
+    shortcut 9223372036854775807 A B C
+    typing 9223372036854775807 C B A
+    essential 1 A B D
+
+    """
+  report = checked_report("", input, saved_as: "essential_beats_weight")
+  expect report.contains("  fixes A+B+D (essential, weight 1)")
+  expect report.contains("weight 18,446,744,073,709,551,614 of")
+}
+
+test "a light essential shortcut can rule out a fix, and isn't named" with scenarios {
+  input = "row A B C\nrow D E F\npin A B E F\nessential 100 A B D\nessential 1 A C E\n"
+  report = checked_report("--min-weight 10", input, saved_as: "light_essential_blocks")
+  expect report.contains("No single allowed swap improves on that.")
+  expect not report.contains("A+C+E")
+}
+
+test "a move that fixes one essential shortcut names another's new phantom" with scenarios {
+  input = "row A B C\nrow -- D E\nrow F G H\nessential 1 A C E H\nessential 1 B C D\n"
+  report = checked_report("--moves", input, saved_as: "move_adds_phantom")
+  expect report.contains("  fixes B+C+D (essential, weight 1)\n  new phantom B in A+C+E+H")
+}
