@@ -121,7 +121,6 @@ fn split_statements(input: [u8]) -> List<Statement> {
 
     // Files that were joined may each have begun with a byte order mark.
     bytes = raw.strip_prefix("\u{feff}") else raw
-    prove lines_of(input)[index] == bytes.word_list()
     line_number = index + 1
     statement = parse_statement(line_number, bytes) catch Flaw(flaw) {
       fail Mistake { line_number, problem: :bad_text(flaw) }

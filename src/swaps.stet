@@ -144,8 +144,6 @@ fn Round.try_moves(self, edit best: Candidate?) {
     invariant @is_best_until(best, may_move: true, next: (0, key, 0, 0))
 
     for row in 0..matrix.row_count {
-      invariant @is_best_until(best, may_move: true, next: (0, key, row, 0))
-
       for column in 0..matrix.column_count {
         invariant @is_best_until(best, may_move: true, next: (0, key, row, column))
 

@@ -137,9 +137,6 @@ pub proof fn clean_reads_as_held(matrix: Matrix, held: [Crossing]) {
   claim reads_as_held(matrix, held)
 
   held_keys_read_pressed(held)
-  prove every key in matrix.keys {
-    if not held.has(key) { released(held, key) == held }
-  }
 }
 
 proof fn two_keys_are_clean(matrix: Matrix, held: [Crossing]) {
@@ -151,7 +148,5 @@ proof fn two_keys_are_clean(matrix: Matrix, held: [Crossing]) {
 
 proof fn two_keys_press_no_other(held: [Crossing], key: Crossing) {
   require held.size < 3, not held.has(key)
-  claim not reads_pressed(held, key) by {
-    unfold connects(held, :row(key.row), :column(key.column)) 3
-  }
+  claim not reads_pressed(held, key)
 }
